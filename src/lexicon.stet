@@ -93,6 +93,14 @@ pub fn Reading.word(self) -> Word? {
   }
 }
 
+// Returns the root that a malformed word seems to be aiming at, going by its consonants.
+pub fn idea_heard_in(letters: [u8]) -> Idea? {
+  var consonants = letters.filter(letter => letter.is_letter() and not grammar.is_vowel(letter))
+  consonants.dedup()
+  ([first, middle, last] | ['m', first, middle, last]) = consonants else return none
+  Idea.all.first_where(idea => (idea.first, idea.middle, idea.last) == (first, middle, last))
+}
+
 pub proof fn every_coinage_is_recognized(word: Word) {
   claim recognize(word.regular_form()) == :regular(word)
 }

@@ -20,3 +20,9 @@ test "a strange root still shows its pattern" {
 }
 
 test "English isn't the yard's language" { expect recognize(each("saw", "", "tool")) == :malformed }
+
+test "a root can be heard in a malformed word" {
+  expect idea_heard_in(each("kdr", "k-d-r", "mikadar", "kiddor")) == :cut
+  expect idea_heard_in(each("murk", "mimarak")) == :know
+  expect idea_heard_in(each("", "saw", "kadars")) is none
+}

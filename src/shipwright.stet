@@ -1,0 +1,66 @@
+// What the shipwright says and does when she hears a word.
+import ./grammar { Parts, Pattern }
+import ./lexicon { Irregular, Word }
+import ./page { Page }
+import ./senses { literal_meaning, sense }
+
+// She thinks aloud, so that the player sees how the meaning came from the parts.
+pub fn interpret(edit page: Page, letters: [u8], word: Word) {
+  said = capitalized(letters.utf8_lossy())
+  literal = literal_meaning(word)
+  gloss = sense(word).gloss
+  meaning = if literal == gloss { literal } else { "{literal}. That's {gloss}" }
+  page.paragraph("\"{said},\" says the shipwright. \"{capitalized(meaning)}.\"")
+}
+
+pub fn correct(edit page: Page, irregular: Irregular) {
+  page.paragraph(
+    "\"You built that by the rules, but we say {irregular.form}. {history(irregular)}\""
+  )
+}
+
+// Each irregular word got that way as words in real languages do.
+table history(irregular: Irregular) -> Str {
+  :forge      => "The first smith came from over the sea, and brought the word with the tongs."
+  :lantern    => "It was regular once, but it's been shouted down so many hatches that it wore away."
+  :cook       => "Our first cook was called that, and nobody has dared to learn another name."
+  :ship       => "That word is older than the patterns, and too often used to be mended."
+  :shipwright => "It's a title. I waited thirty years for it, so you'll use it."
+}
+
+pub fn puzzle_over_root(edit page: Page, parts: Parts) {
+  root = parts.root.dashed()
+  page.paragraph(
+    "\"That's well built,\" says the shipwright. \"It's {pattern_meaning(parts.pattern)} {root}. "
+      + "But {root} isn't a root that we have in this yard, so I can't fetch it.\""
+  )
+}
+
+fn pattern_meaning(pattern: Pattern) -> Str {
+  match (pattern.shape, pattern.is_causing) {
+    (:action, false) => "to do"
+    (:doer, false) => "one that does"
+    (:tool, false) => "a tool for doing"
+    (:place, false) => "a place for doing"
+    (:action, true) => "to make something do"
+    (:doer, true) => "one that makes something do"
+    (:tool, true) => "a tool for making something do"
+    (:place, true) => "a place for making something do"
+  }
+}
+
+pub fn puzzle_over_letters(edit page: Page, letters: [u8]) {
+  if lexicon.idea_heard_in(letters) is some(idea) {
+    page.paragraph(
+      "The shipwright tilts her head. \"I hear {idea.root().dashed()} in that, so it's about "
+        + "{senses.verb_for(idea).gerund}. But it isn't in any pattern that I know.\""
+    )
+  } else {
+    page.paragraph(
+      "The shipwright shrugs. \"I only fetch what's asked for in yard talk: three consonants, "
+        + "woven into a pattern.\" (Type help if you're lost.)"
+    )
+  }
+}
+
+pub fn capitalized(text: Str) -> Text { text.first_bytes(1).upper_ascii() + text[1..] }
