@@ -258,11 +258,11 @@ fn causing_sense(idea: Idea, shape: Shape) -> Sense {
     (:sleep, :action) =>
       everyday("to lull", "She rocks you and hums. You lose a quarter of an hour.")
     (:sleep, :doer) =>
-      curious("a bore", "She fetches her uncle, who begins on the history of the nail.")
+      useful("a bore", "She fetches her uncle, who begins on the history of the nail.")
     (:sleep, :tool) =>
       useful("a lullaby", "She makes up a slow tune about tar. The foreman keels over.")
     (:sleep, :place) =>
-      curious("a committee room", "She shows you where the harbor board meets. Tread softly.")
+      useful("a committee room", "She shows you where the harbor board meets. Tread softly.")
 
     (:sing, :action) =>
       curious("to make someone sing", "She treads on the foreman's foot. He hits a fine high C.")

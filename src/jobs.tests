@@ -1,0 +1,34 @@
+import ./senses { sense }
+
+// Returns the words that have been overheard by the time that this job is asked for.
+fn overheard_by(job: Job) -> List<Word> {
+  Job.all[..Int(job) + 1].flat_map(earlier => earlier.script().overheard.map(each => each.word))
+}
+
+test "every answer can be worked out from regular words that were overheard" {
+  job = each(Job.all)
+  clues = overheard_by(job).filter(word => word.irregular() is none)
+  expect job.script().answers.size > 0
+  for answer in job.script().answers {
+    wanted = answer.word
+    expect clues.any(clue => clue.idea == wanted.idea)
+
+    // A pattern can only be picked out of a word whose root has been heard in another pattern.
+    models = clues.filter(clue => clues.any(other => other.idea == clue.idea and other != clue))
+    expect models.any(model => model.pattern.shape == wanted.pattern.shape)
+    expect models.any(model => model.pattern.is_causing == wanted.pattern.is_causing)
+  }
+}
+
+test "no answer is given away by being overheard" {
+  job = each(Job.all)
+  expect overheard_by(job).all(word => job.answer_for(word) is none)
+}
+
+test "the crew only use words that the yard already has" {
+  expect overheard_by(:launch).all(word => sense(word).standing == :everyday)
+}
+
+test "a word that gets a job done is never dismissed as a curiosity" {
+  expect each(Job.all).script().answers.all(answer => sense(answer.word).standing != :curious)
+}
