@@ -1,6 +1,6 @@
 // Reads a line that the player typed.
 
-pub type Command = say(List<u8>) | help | quit | nothing | too_many_words
+pub type Command = say(List<u8>) | job | help | quit | nothing | too_many_words
 
 // Case and punctuation don't matter, so "Mikadur, please!" says mikadur.
 pub fn parse(line: [u8]) -> Command {
@@ -12,6 +12,7 @@ pub fn parse(line: [u8]) -> Command {
   match words {
     [] if line.contains("?") => :help
     [] => :nothing
+    ["job" | "look"] => :job
     ["help"] => :help
     ["quit" | "exit"] => :quit
     [word] | ["say", word] => :say(copy word.bytes)

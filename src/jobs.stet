@@ -24,6 +24,8 @@ pub data Script { setting: Str, overheard: List<Overheard>, request: Str, answer
 fn heard(word: Word, occasion: Str) -> Overheard { Overheard { word, occasion } }
 fn answer(word: Word, outcome: Str) -> Answer { Answer { word, outcome } }
 
+pub fn Job.accepts(self, word: Word) -> Bool { @answer_for(word) is not none }
+
 pub fn Job.answer_for(self, word: Word) -> Answer? {
   @script().answers.first_where(answer => answer.word == word)
 }

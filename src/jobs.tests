@@ -22,7 +22,7 @@ test "every answer can be worked out from regular words that were overheard" {
 
 test "no answer is given away by being overheard" {
   job = each(Job.all)
-  expect overheard_by(job).all(word => job.answer_for(word) is none)
+  expect overheard_by(job).all(word => not job.accepts(word))
 }
 
 test "the crew only use words that the yard already has" {

@@ -20,6 +20,11 @@ pub fn Page.paragraph(edit self, text: Str) {
   for row in wrap(text, width - margin.size) { @line(row) }
 }
 
+pub fn Page.heading(edit self, title: Str) {
+  @gap()
+  @line("--- {title} ".pad_end(width - margin.size, '-'))
+}
+
 // Adds a row of a two-column list.
 pub fn Page.entry(edit self, label: Str, text: Str) {
   for index, row in wrap(text, width - margin.size - label_width) {

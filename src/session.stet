@@ -1,26 +1,18 @@
 // One sitting of the game: takes each line that's typed, and returns the text to print.
 import ./commands
-import ./lexicon
+import ./game { Game }
 import ./page { Page }
-import ./senses { sense }
 import ./shipwright
+import ./story
 
-pub type Session { pub readonly is_over: Bool = false }
+pub type Session { game: Game = Game.new(), pub readonly is_over: Bool = false }
 
 pub fn Session.new() -> Session { Session {} }
 
 pub fn Session.opening(self) -> Text {
   var page = Page.new()
-  page.paragraph("THREE LETTERS BUILD A SHIP")
-  page.paragraph(
-    "You have come to the yard to learn its language, and the shipwright has decided that you "
-      + "may as well be useful. She'll explain things in your tongue, but she'll only fetch "
-      + "what you ask for in hers."
-  )
-  page.paragraph(
-    "\"Three consonants make a root,\" she says, \"and the rest is pattern. If you haven't heard "
-      + "the word you want, build it. I'll bring you whatever it ought to mean.\""
-  )
+  story.opening(edit page)
+  @show_job(edit page)
   page.paragraph("Type a word to say it, or type help.")
   page.finish()
 }
@@ -29,6 +21,7 @@ pub fn Session.respond(edit self, line: [u8]) -> Text {
   var page = Page.new()
   match commands.parse(line) {
     :say(letters) => @say(edit page, letters)
+    :job => @show_job(edit page)
     :help => show_help(edit page)
     :quit => {
       @is_over = true
@@ -43,19 +36,20 @@ pub fn Session.respond(edit self, line: [u8]) -> Text {
 }
 
 fn Session.say(edit self, edit page: Page, letters: [u8]) {
-  match lexicon.recognize(letters) {
-    :regular(word) => {
-      shipwright.interpret(edit page, letters, word)
-      if word.irregular() is some(irregular) { shipwright.correct(edit page, irregular) }
-      page.paragraph(sense(word).scene)
-    }
-    :irregular(irregular) => {
-      shipwright.interpret(edit page, letters, irregular.word())
-      page.paragraph(sense(irregular.word()).scene)
-    }
-    :unknown_root(parts) => shipwright.puzzle_over_root(edit page, parts)
-    :malformed => shipwright.puzzle_over_letters(edit page, letters)
+  turn = @game.say(letters) else return shipwright.puzzle_over(edit page, letters)
+  shipwright.react(edit page, letters, turn)
+  if turn.finished is none { return }
+
+  if @game.job() is none {
+    story.ending(edit page)
+    @is_over = true
+  } else {
+    @show_job(edit page)
   }
+}
+
+fn Session.show_job(self, edit page: Page) {
+  if @game.job() is some(job) { story.job(edit page, job) }
 }
 
 fn show_help(edit page: Page) {
@@ -65,5 +59,6 @@ fn show_help(edit page: Page) {
       + "costs nothing, and may bring you something better."
   )
   page.gap()
+  page.entry("job", "hear the job in hand again")
   page.entry("quit", "leave the yard")
 }

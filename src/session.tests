@@ -28,3 +28,27 @@ test "any bytes get a reply of plain text that fits the screen" (line: List<u8>)
   expect not reply.is_blank()
   expect reply.lines().all(row => row.size <= 78 and row.bytes.all(byte => ' ' <= byte <= '~'))
 }
+
+// These are spelled out by hand, so that they check the grammar too.
+const walkthrough: List<Text> = [
+  "mikadur", "torib", "numela", "gallav", "husseka", "ruggeza", "mivarrun", "zolif", "mitavvul",
+  "misanuz", "smidja", "yoddil", "pallam",
+]
+
+test "a finished job leads to the next" {
+  var session = Session.new()
+  expect session.opening().contains("Ask me for a saw.")
+  reply = session.reply("mikadur")
+  expect reply.contains("you have a keel") and reply.contains("tarab to carry.")
+  expect reply.ends_with(session.reply("job"))
+}
+
+test "the game is over when the ship is launched, and no sooner" {
+  var session = Session.new()
+  for word in walkthrough {
+    expect not session.is_over
+    _ = session.reply(word)
+  }
+
+  expect session.is_over
+}

@@ -1,11 +1,22 @@
 // What the shipwright says and does when she hears a word.
+import ./game { Turn }
 import ./grammar { Parts, Pattern }
 import ./lexicon { Irregular, Word }
 import ./page { Page }
 import ./senses { literal_meaning, sense }
 
+pub fn react(edit page: Page, letters: [u8], turn: Turn) {
+  interpret(edit page, letters, turn.word)
+  if turn.correction is some(irregular) { correct(edit page, irregular) }
+  if turn.finished is some(job) and job.answer_for(turn.word) is some(answer) {
+    page.paragraph(answer.outcome)
+  } else {
+    page.paragraph(sense(turn.word).scene)
+  }
+}
+
 // She thinks aloud, so that the player sees how the meaning came from the parts.
-pub fn interpret(edit page: Page, letters: [u8], word: Word) {
+fn interpret(edit page: Page, letters: [u8], word: Word) {
   said = capitalized(letters.utf8_lossy())
   literal = literal_meaning(word)
   gloss = sense(word).gloss
@@ -13,7 +24,7 @@ pub fn interpret(edit page: Page, letters: [u8], word: Word) {
   page.paragraph("\"{said},\" says the shipwright. \"{capitalized(meaning)}.\"")
 }
 
-pub fn correct(edit page: Page, irregular: Irregular) {
+fn correct(edit page: Page, irregular: Irregular) {
   page.paragraph(
     "\"You built that by the rules, but we say {irregular.form}. {history(irregular)}\""
   )
@@ -28,7 +39,16 @@ table history(irregular: Irregular) -> Str {
   :shipwright => "It's a title. I waited thirty years for it, so you'll use it."
 }
 
-pub fn puzzle_over_root(edit page: Page, parts: Parts) {
+// For letters that aren't a word, she says how much of them she could follow.
+pub fn puzzle_over(edit page: Page, letters: [u8]) {
+  if lexicon.recognize(letters) is :unknown_root(parts) {
+    puzzle_over_root(edit page, parts)
+  } else {
+    puzzle_over_letters(edit page, letters)
+  }
+}
+
+fn puzzle_over_root(edit page: Page, parts: Parts) {
   root = parts.root.dashed()
   page.paragraph(
     "\"That's well built,\" says the shipwright. \"It's {pattern_meaning(parts.pattern)} {root}. "
@@ -49,7 +69,7 @@ fn pattern_meaning(pattern: Pattern) -> Str {
   }
 }
 
-pub fn puzzle_over_letters(edit page: Page, letters: [u8]) {
+fn puzzle_over_letters(edit page: Page, letters: [u8]) {
   if lexicon.idea_heard_in(letters) is some(idea) {
     page.paragraph(
       "The shipwright tilts her head. \"I hear {idea.root().dashed()} in that, so it's about "

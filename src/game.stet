@@ -1,0 +1,47 @@
+// The state of a game, and what saying a word does to it. There's no prose here.
+import ./jobs { Job }
+import ./lexicon { Irregular, Word }
+
+pub type Game { pub readonly jobs_done: Size = 0 }
+  // A finished job stays finished.
+  claim every method { @jobs_done >= old @jobs_done }
+
+pub fn Game.new() -> Game { Game {} }
+
+// Returns the job in hand, or none once the ship is launched.
+pub fn Game.job(self) -> Job? { Job.all.get(@jobs_done) }
+
+pub data Turn { word: Word, correction: Irregular?, finished: Job? }
+
+// Returns none if the shipwright can't tell what the letters mean.
+pub fn Game.say(edit self, letters: [u8]) -> Turn? {
+  // Whatever has happened so far, a word is understood as what it was built to mean.
+  claim every word: Word {
+    if letters == word.regular_form() or letters == word.yard_form() {
+      result is some(turn) and turn.word == word
+    }
+  }
+
+  // She corrects a word just when it isn't the yard's form, and corrects it to that form.
+  claim if result is some(turn) {
+    match turn.correction {
+      some(irregular) =>
+        irregular.form.bytes == turn.word.yard_form() and letters != turn.word.yard_form()
+      none => letters == turn.word.yard_form()
+    }
+  }
+
+  // A right answer finishes the job in hand, and nothing else moves the work on.
+  claim if result is some(turn) and (old self).job() is some(job) and job.accepts(turn.word) {
+    @jobs_done == old @jobs_done + 1
+  } else {
+    @jobs_done == old @jobs_done
+  }
+
+  reading = lexicon.recognize(letters)
+  word = try reading.word()
+  correction = if reading is :regular(_) { word.irregular() } else { none }
+  finished: Job? = if @job() is some(job) and job.accepts(word) { job } else { none }
+  if finished is not none { @jobs_done += 1 }
+  Turn { word, correction, finished }
+}

@@ -1,0 +1,22 @@
+import ./lexicon { plain }
+
+test "any of a job's answers finishes it, in either form, and the last launches the ship" {
+  choice = each(0..6)
+  is_regular = each(false, true)
+  var game = Game.new()
+  for job in Job.all {
+    expect game.job() == job
+    answers = job.script().answers
+    word = answers[choice % answers.size].word
+    turn = game.say(if is_regular { word.regular_form() } else { word.yard_form() })
+    expect turn?.finished == job
+  }
+
+  expect game.job() is none
+}
+
+test "a later job's answer is understood, but doesn't skip ahead" {
+  var game = Game.new()
+  expect game.say("zolif")?.word == plain(:sew, :doer)
+  expect game.job() == :keel
+}

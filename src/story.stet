@@ -1,0 +1,38 @@
+// What's told between the player's words: the opening, each job and the ending.
+import ./jobs { Job }
+import ./page { Page }
+import ./senses { sense }
+import ./shipwright { capitalized }
+
+pub fn opening(edit page: Page) {
+  page.paragraph("THREE LETTERS BUILD A SHIP")
+  page.paragraph(
+    "You have come to the yard to learn its language, and the shipwright has decided that you "
+      + "may as well be useful. She'll explain things in your tongue, but she'll only fetch "
+      + "what you ask for in hers."
+  )
+  page.paragraph(
+    "\"Three consonants make a root,\" she says, \"and the rest is pattern. If you haven't heard "
+      + "the word you want, build it. I'll bring you whatever it ought to mean.\""
+  )
+}
+
+pub fn job(edit page: Page, job: Job) {
+  script = job.script()
+  page.heading("{Int(job) + 1} of {Job.all.size}: {capitalized(job.name)}")
+  page.paragraph("{script.setting} You overhear:")
+  page.gap()
+  for overheard in script.overheard {
+    word = overheard.word
+    remark = if word.irregular() is none { "" } else { " (The word is irregular.)" }
+    page.entry("{word}", "{sense(word).gloss}. {overheard.occasion}{remark}")
+  }
+
+  page.paragraph("\"{script.request}\"")
+}
+
+pub fn ending(edit page: Page) {
+  page.paragraph(
+    "The shipwright blows her nose. \"People think that they're made of wood,\" she says."
+  )
+}
