@@ -1,6 +1,15 @@
 // Reads a line that the player typed.
 
-pub type Command = say(List<u8>) | job | help | quit | nothing | too_many_words
+pub type Command =
+  | say(List<u8>)
+  | split(List<u8>)
+  | words
+  | grid
+  | job
+  | help
+  | quit
+  | nothing
+  | too_many_words
 
 // Case and punctuation don't matter, so "Mikadur, please!" says mikadur.
 pub fn parse(line: [u8]) -> Command {
@@ -12,6 +21,10 @@ pub fn parse(line: [u8]) -> Command {
   match words {
     [] if line.contains("?") => :help
     [] => :nothing
+    ["words" | "notebook"] => :words
+    ["grid"] => :grid
+    ["split", word] => :split(copy word.bytes)
+    ["split" | "say"] => :help
     ["job" | "look"] => :job
     ["help"] => :help
     ["quit" | "exit"] => :quit

@@ -9,6 +9,8 @@ test "other lines" {
   expect parse(each("", "  ", "...")) == :nothing
   expect parse(each("help", "?")) == :help
   expect parse(each("quit", "Exit")) == :quit
+  expect parse("split Kadar") == :split(copy "kadar".bytes)
+  expect parse("split") == :help
   expect parse("bring me a saw") == :too_many_words
 }
 

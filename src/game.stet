@@ -2,11 +2,20 @@
 import ./jobs { Job }
 import ./lexicon { Irregular, Word }
 
-pub type Game { pub readonly jobs_done: Size = 0 }
-  // A finished job stays finished.
-  claim every method { @jobs_done >= old @jobs_done }
+pub type Game {
+  pub readonly jobs_done: Size = 0,
+  pub readonly notebook: Set<Word> = Set(),  // every word that the player has overheard or said
+}
+  // A finished job stays finished, and a noted word stays noted.
+  claim every method {
+    @jobs_done >= old @jobs_done and @notebook.has_all(old @notebook)
+  }
 
-pub fn Game.new() -> Game { Game {} }
+pub fn Game.new() -> Game {
+  var game = Game {}
+  game.overhear()
+  game
+}
 
 // Returns the job in hand, or none once the ship is launched.
 pub fn Game.job(self) -> Job? { Job.all.get(@jobs_done) }
@@ -42,6 +51,16 @@ pub fn Game.say(edit self, letters: [u8]) -> Turn? {
   word = try reading.word()
   correction = if reading is :regular(_) { word.irregular() } else { none }
   finished: Job? = if @job() is some(job) and job.accepts(word) { job } else { none }
-  if finished is not none { @jobs_done += 1 }
+  @notebook.add(word)
+  if finished is not none {
+    @jobs_done += 1
+    @overhear()
+  }
+
   Turn { word, correction, finished }
+}
+
+fn Game.overhear(edit self) {
+  job = @job() else return
+  @notebook.extend(job.script().overheard.map(overheard => overheard.word))
 }

@@ -1,6 +1,7 @@
 // One sitting of the game: takes each line that's typed, and returns the text to print.
 import ./commands
 import ./game { Game }
+import ./notebook
 import ./page { Page }
 import ./shipwright
 import ./story
@@ -21,6 +22,9 @@ pub fn Session.respond(edit self, line: [u8]) -> Text {
   var page = Page.new()
   match commands.parse(line) {
     :say(letters) => @say(edit page, letters)
+    :split(letters) => notebook.show_split(edit page, letters)
+    :words => notebook.show_words(edit page, @game)
+    :grid => notebook.show_grid(edit page, @game)
     :job => @show_job(edit page)
     :help => show_help(edit page)
     :quit => {
@@ -59,6 +63,9 @@ fn show_help(edit page: Page) {
       + "costs nothing, and may bring you something better."
   )
   page.gap()
+  page.entry("words", "list the words that you know, by root")
+  page.entry("grid", "lay them out by root and pattern, with the gaps")
+  page.entry("split WORD", "take a word apart")
   page.entry("job", "hear the job in hand again")
   page.entry("quit", "leave the yard")
 }

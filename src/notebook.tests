@@ -1,0 +1,56 @@
+fn printed(show: fn(edit Page)) -> List<Text> {
+  var page = Page.new()
+  show(edit page)
+  page.finish().lines().filter(line => not line.is_empty()).map(line => "{line}")
+}
+
+fn game_after(said: [Str]) -> Game {
+  var game = Game.new()
+  for word in said { _ = game.say(word) }
+  game
+}
+
+test "the list has what was overheard and what was said, in the yard's form" {
+  expect printed((edit page) => show_words(edit page, game_after(["mitavvul"]))) == [
+    "  d-b-k: striking",
+    "    dabak       to strike",
+    "    midabuk     a mallet",
+    "  k-d-r: cutting",
+    "    kadar       to cut",
+    "  t-v-l: seeing",
+    "    tavu        a lantern (irregular)",
+  ]
+}
+
+test "the grid shows the gaps" {
+  expect printed((edit page) => show_grid(edit page, game_after(["mitavvul"]))) == [
+    "                    action      doer        tool        place",
+    "  d-b-k  strike     dabak       .           midabuk     .",
+    "  k-d-r  cut        kadar       .           .           .",
+    "  causing",
+    "  t-v-l  see        .           .           tavu*       .",
+    "  Each dot is a word that you could coin. A star marks an irregular word.",
+  ]
+}
+
+test "a word is split into its root and its pattern" {
+  expect printed((edit page) => show_split(edit page, "husseka")) == [
+    "    husseka",
+    "    h.ss.k.     root h-s-k: drying out",
+    "    .u..e.a     pattern 1u22e3a: causing place",
+    "  Together: a place for making something dry out.",
+  ]
+}
+
+test "every regular word is shown with the root and pattern that made it" {
+  word = each(lexicon.all_words())
+  lines = printed((edit page) => show_split(edit page, word.regular_form()))
+  expect lines[1].contains("root {word.idea.root().dashed()}:")
+  expect lines[2].ends_with(": {word.pattern.name()}")
+}
+
+test "other words say why they can't be split" {
+  expect printed((edit page) => show_split(edit page, "nau"))[0].contains("nau is irregular")
+  expect printed((edit page) => show_split(edit page, "batas"))[1].contains("not one of the yard's")
+  expect printed((edit page) => show_split(edit page, "saw"))[0].contains("doesn't come apart")
+}
