@@ -1,15 +1,26 @@
 // The state of a game, and what saying a word does to it. There's no prose here.
 import ./jobs { Job }
 import ./lexicon { Irregular, Word }
+import ./senses { sense }
 
 pub type Game {
   pub readonly jobs_done: Size = 0,
   pub readonly notebook: Set<Word> = Set(),  // every word that the player has overheard or said
+  pub readonly adopted: List<Word> = [],  // the player's inventions that the yard took up, in order
 }
-  // A finished job stays finished, and a noted word stays noted.
-  claim every method {
-    @jobs_done >= old @jobs_done and @notebook.has_all(old @notebook)
+  // The yard only adopts what's useful, and adopts it once.
+  claim every word in @adopted {
+    is_useful(word) and @adopted.count(other => other == word) == 1
   }
+
+  // No finished job, noted word or adopted word is ever lost.
+  claim every method {
+    @jobs_done >= old @jobs_done
+      and @notebook.has_all(old @notebook)
+      and (every word in old @adopted { @adopted.has(word) })
+  }
+
+pub fn is_useful(word: Word) -> Bool { sense(word).standing == :useful }
 
 pub fn Game.new() -> Game {
   var game = Game {}
@@ -20,7 +31,13 @@ pub fn Game.new() -> Game {
 // Returns the job in hand, or none once the ship is launched.
 pub fn Game.job(self) -> Job? { Job.all.get(@jobs_done) }
 
-pub data Turn { word: Word, correction: Irregular?, finished: Job? }
+pub data Turn {
+  word: Word,
+  is_new: Bool,  // the player had neither heard it nor said it
+  is_newly_adopted: Bool,
+  correction: Irregular?,
+  finished: Job?,
+}
 
 // Returns none if the shipwright can't tell what the letters mean.
 pub fn Game.say(edit self, letters: [u8]) -> Turn? {
@@ -47,17 +64,26 @@ pub fn Game.say(edit self, letters: [u8]) -> Turn? {
     @jobs_done == old @jobs_done
   }
 
+  // A useful invention is adopted as soon as it's said, and nothing else is.
+  claim every word: Word {
+    @adopted.has(word) == ((old @adopted).has(word) or (result?.word == word and is_useful(word)))
+  }
+
   reading = lexicon.recognize(letters)
   word = try reading.word()
   correction = if reading is :regular(_) { word.irregular() } else { none }
   finished: Job? = if @job() is some(job) and job.accepts(word) { job } else { none }
+  is_new = not @notebook.has(word)
+  is_newly_adopted = is_useful(word) and not @adopted.has(word)
+
   @notebook.add(word)
+  if is_newly_adopted { @adopted.push(word) }
   if finished is not none {
     @jobs_done += 1
     @overhear()
   }
 
-  Turn { word, correction, finished }
+  Turn { word, is_new, is_newly_adopted, correction, finished }
 }
 
 fn Game.overhear(edit self) {

@@ -11,10 +11,14 @@ pub fn show_words(edit page: Page, game: Game) {
     for pattern in grammar.patterns {
       word = Word { idea, pattern }
       if not game.notebook.has(word) { continue }
-      remark = if word.irregular() is none { "" } else { " (irregular)" }
-      page.entry("{word}", "{sense(word).gloss}{remark}")
+      page.entry("{word}", "{sense(word).gloss}{remark_on(game, word)}")
     }
   }
+}
+
+fn remark_on(game: Game, word: Word) -> Str {
+  if word.irregular() is not none { return " (irregular)" }
+  if game.adopted.has(word) { " (your word, adopted)" } else { "" }
 }
 
 // The gaps are the point: each is a word that the player could coin.

@@ -1,12 +1,17 @@
 // One sitting of the game: takes each line that's typed, and returns the text to print.
 import ./commands
 import ./game { Game }
+import ./lexicon { Word }
 import ./notebook
 import ./page { Page }
 import ./shipwright
 import ./story
 
-pub type Session { game: Game = Game.new(), pub readonly is_over: Bool = false }
+pub type Session {
+  game: Game = Game.new(),
+  echoed: Size = 0,  // how many of the adopted words the crew have been heard using
+  pub readonly is_over: Bool = false,
+}
 
 pub fn Session.new() -> Session { Session {} }
 
@@ -45,10 +50,19 @@ fn Session.say(edit self, edit page: Page, letters: [u8]) {
   if turn.finished is none { return }
 
   if @game.job() is none {
-    story.ending(edit page)
+    story.ending(edit page, @game)
     @is_over = true
   } else {
+    @echo_adopted_word(edit page, turn.word)
     @show_job(edit page)
+  }
+}
+
+// One word comes back between jobs. The one that was just said needs time to get around.
+fn Session.echo_adopted_word(edit self, edit page: Page, just_said: Word) {
+  if @game.adopted.get(@echoed) is some(word) and word != just_said {
+    story.echo(edit page, word)
+    @echoed += 1
   }
 }
 

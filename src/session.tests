@@ -52,3 +52,28 @@ test "the game is over when the ship is launched, and no sooner" {
 
   expect session.is_over
 }
+
+test "a useful invention is adopted once, and comes back in the crew's mouths" {
+  var session = Session.new()
+  expect session.reply("mitarub").contains("She chalks mitarub on the yard wall.")
+  expect not session.reply("mitarub").contains("chalks")
+  expect session.reply("words").contains("mitarub a wheelbarrow (your word, adopted)")
+  expect session.reply("mikadur").contains("arguing over who had the mitarub")
+  expect not session.reply("torib").contains("mitarub")
+}
+
+test "a curiosity is understood, but not adopted" {
+  var session = Session.new()
+  reply = session.reply("golliv")
+  expect reply.contains("That's a king.") and reply.contains("I knew what you meant")
+  expect session.game.adopted.is_empty()
+}
+
+test "the ending lists the adopted words" {
+  var session = Session.new(), reply = ""
+  for word in walkthrough { reply = session.reply(word) }
+  expect reply.contains(
+    "numela a mess hall husseka a drying shed mivarrun a crane misanuz a hammock yoddil a shanty"
+  )
+  expect reply.contains("You gave the yard 5 of the")
+}

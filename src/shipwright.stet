@@ -13,6 +13,22 @@ pub fn react(edit page: Page, letters: [u8], turn: Turn) {
   } else {
     page.paragraph(sense(turn.word).scene)
   }
+
+  if verdict(turn) is some(text) { page.paragraph(text) }
+}
+
+// Returns what she thinks of the word itself, if there's anything to add.
+fn verdict(turn: Turn) -> Text? {
+  word = turn.word
+  if turn.is_newly_adopted {
+    "\"We never had a word for that. We do now.\" She chalks {word} on the yard wall."
+  } else if turn.is_new and sense(word).standing == :curious {
+    "\"Nobody has ever called it that, and I doubt they will. But I knew what you meant.\""
+  } else if word.irregular() is not none and turn.correction is none {
+    "\"And you said it as we do. You'll pass for a local yet.\""
+  } else {
+    none
+  }
 }
 
 // She thinks aloud, so that the player sees how the meaning came from the parts.

@@ -1,5 +1,7 @@
 // What's told between the player's words: the opening, each job and the ending.
+import ./game { Game, is_useful }
 import ./jobs { Job }
+import ./lexicon { Word }
 import ./page { Page }
 import ./senses { sense }
 import ./shipwright { capitalized }
@@ -31,8 +33,25 @@ pub fn job(edit page: Page, job: Job) {
   page.paragraph("\"{script.request}\"")
 }
 
-pub fn ending(edit page: Page) {
+// Shows the crew using a word that the player invented.
+pub fn echo(edit page: Page, word: Word) {
+  gloss = sense(word).gloss
+  page.paragraph(match word.pattern.shape {
+    :action => "Later, you hear the foreman shout \"{word}\" ({gloss}). Your word has caught on."
+    :doer => "Later, a child tells you that she's going to be a {word} ({gloss}) when she grows up."
+    :tool => "Later, you pass two riggers arguing over who had the {word} ({gloss}) last."
+    :place => "Later, a stranger asks the way to the {word} ({gloss}), and three people point."
+  })
+}
+
+pub fn ending(edit page: Page, game: Game) {
   page.paragraph(
     "The shipwright blows her nose. \"People think that they're made of wood,\" she says."
   )
+  page.paragraph("The ship sails on the evening tide, but your words stay on the yard wall:")
+  page.gap()
+  for word in game.adopted { page.entry("{word}", sense(word).gloss) }
+
+  wanted = lexicon.all_words().count(is_useful)
+  page.paragraph("You gave the yard {game.adopted.size} of the {wanted} words that it was missing.")
 }
