@@ -6,6 +6,7 @@ pub type Command =
   | words
   | grid
   | job
+  | hint
   | help
   | quit
   | nothing
@@ -26,6 +27,7 @@ pub fn parse(line: [u8]) -> Command {
     ["split", word] => :split(copy word.bytes)
     ["split" | "say"] => :help
     ["job" | "look"] => :job
+    ["hint"] => :hint
     ["help"] => :help
     ["quit" | "exit"] => :quit
     [word] | ["say", word] => :say(copy word.bytes)

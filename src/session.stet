@@ -1,6 +1,7 @@
 // One sitting of the game: takes each line that's typed, and returns the text to print.
 import ./commands
 import ./game { Game }
+import ./hints
 import ./lexicon { Word }
 import ./notebook
 import ./page { Page }
@@ -10,6 +11,7 @@ import ./story
 pub type Session {
   game: Game = Game.new(),
   echoed: Size = 0,  // how many of the adopted words the crew have been heard using
+  next_hint: hints.Level = :root,
   pub readonly is_over: Bool = false,
 }
 
@@ -31,6 +33,7 @@ pub fn Session.respond(edit self, line: [u8]) -> Text {
     :words => notebook.show_words(edit page, @game)
     :grid => notebook.show_grid(edit page, @game)
     :job => @show_job(edit page)
+    :hint => @show_hint(edit page)
     :help => show_help(edit page)
     :quit => {
       @is_over = true
@@ -47,8 +50,15 @@ pub fn Session.respond(edit self, line: [u8]) -> Text {
 fn Session.say(edit self, edit page: Page, letters: [u8]) {
   turn = @game.say(letters) else return shipwright.puzzle_over(edit page, letters)
   shipwright.react(edit page, letters, turn)
-  if turn.finished is none { return }
+  if turn.finished is none {
+    if @game.job() is some(job) and hints.nudge(job, turn.word) is some(nudge) {
+      page.paragraph("({nudge})")
+    }
 
+    return
+  }
+
+  @next_hint = :root
   if @game.job() is none {
     story.ending(edit page, @game)
     @is_over = true
@@ -70,6 +80,12 @@ fn Session.show_job(self, edit page: Page) {
   if @game.job() is some(job) { story.job(edit page, job) }
 }
 
+fn Session.show_hint(edit self, edit page: Page) {
+  job = @game.job() else return
+  page.paragraph(hints.hint(@game, job, @next_hint))
+  @next_hint = @next_hint.next()
+}
+
 fn show_help(edit page: Page) {
   page.paragraph(
     "Compare the words that you overhear. Related words share three consonants, and words of "
@@ -81,5 +97,6 @@ fn show_help(edit page: Page) {
   page.entry("grid", "lay them out by root and pattern, with the gaps")
   page.entry("split WORD", "take a word apart")
   page.entry("job", "hear the job in hand again")
+  page.entry("hint", "get a clue, then a bigger one, then the answer")
   page.entry("quit", "leave the yard")
 }

@@ -5,7 +5,8 @@ test "a coinage is interpreted, and brought" {
   var session = Session.new()
   expect session.reply("mizaluf")
     == "\"Mizaluf,\" says the shipwright. \"A tool for sewing. That's a needle.\" "
-      + "She brings a needle that you could moor a dinghy to."
+      + "She brings a needle that you could moor a dinghy to. "
+      + "(That's the right pattern for the job, with another root.)"
 }
 
 test "the regular form of an irregular word is understood, and corrected" {
@@ -76,4 +77,15 @@ test "the ending lists the adopted words" {
     "numela a mess hall husseka a drying shed mivarrun a crane misanuz a hammock yoddil a shanty"
   )
   expect reply.contains("You gave the yard 5 of the")
+}
+
+test "hints start again with each job" {
+  var session = Session.new()
+  expect session.reply("hint").contains("in kadar")
+  expect session.reply("kodir").contains("right root")
+  expect session.reply("hint").contains("as in midabuk")
+  expect session.reply("hint").contains("you get mikadur")
+  expect session.reply("hint").contains("you get mikadur")
+  _ = session.reply("mikadur")
+  expect session.reply("hint").contains("in tarab")
 }

@@ -1,0 +1,70 @@
+// Help with the job in hand: a nudge after a near miss, and hints on request.
+import ./game { Game }
+import ./jobs { Job }
+import ./lexicon { Word }
+import ./senses { sense }
+
+// Returns what was right about a word that didn't finish the job, if anything was.
+pub fn nudge(job: Job, said: Word) -> Str? {
+  answers = job.script().answers.map(answer => answer.word)
+  same_root = answers.filter(answer => answer.idea == said.idea)
+  if same_root.any(answer => answer.pattern.shape == said.pattern.shape) {
+    if said.pattern.is_causing {
+      "That's very near what the job needs, but your word has a causing in it that isn't wanted."
+    } else {
+      "That's very near what the job needs, but your word doesn't say that it's made to happen."
+    }
+  } else if not same_root.is_empty() {
+    "That's the right root for the job, in another pattern."
+  } else if answers.any(answer => answer.pattern == said.pattern) {
+    "That's the right pattern for the job, with another root."
+  } else {
+    none
+  }
+}
+
+pub type Level = root | pattern | answer
+
+pub table Level.next(self) -> Level {
+  :root               => :pattern
+  :pattern or :answer => :answer
+}
+
+pub fn hint(game: Game, job: Job, level: Level) -> Text {
+  wanted = job.script().answers[0].word
+  match level {
+    :root => "The three consonants that you need are in "
+      + "{glossed(clue(game, wanted, word => word.idea == wanted.idea))}. Ask again for more."
+    :pattern => "{pattern_hint(game, wanted)} Ask again for the answer."
+    :answer => answer_hint(game, wanted)
+  }
+}
+
+fn pattern_hint(game: Game, wanted: Word) -> Text {
+  model = clue(game, wanted, word => word == lexicon.plain(word.idea, wanted.pattern.shape))
+  shape = "Weave them as in {glossed(model)}, whose root is {model.idea.root().dashed()}"
+  if not wanted.pattern.is_causing { return "{shape}." }
+
+  doubled = clue(game, wanted, word => word.pattern.is_causing)
+  "{shape}. To make it happen, double the middle consonant, as in {glossed(doubled)}."
+}
+
+// An irregular word is left for the shipwright to reveal, unless she already has.
+fn answer_hint(game: Game, wanted: Word) -> Text {
+  regular = "Put {wanted.idea.root().dashed()} into {wanted.pattern.template()}, and you get "
+    + wanted.regular_form().utf8_lossy()
+  if wanted.irregular() is not none and game.notebook.has(wanted) {
+    "{regular}. But you've been told that the yard says {wanted}."
+  } else {
+    "{regular}."
+  }
+}
+
+// Returns the first regular word in the notebook that fits, other than the answer itself.
+fn clue(game: Game, wanted: Word, fits: fn(Word) -> Bool) -> Word {
+  game.notebook.keys()
+      .first_where(word => word != wanted and word.irregular() is none and fits(word))
+    else panic("each job's root and pattern are overheard before it's asked for")
+}
+
+fn glossed(word: Word) -> Text { "{word} ({sense(word).gloss})" }

@@ -1,0 +1,37 @@
+import ./lexicon { causing, plain }
+
+fn game_at(job: Job) -> Game {
+  var game = Game.new()
+  for earlier in Job.all[..Int(job)] { _ = game.say(earlier.script().answers[0].word.yard_form()) }
+  game
+}
+
+test "a near miss is told what it got right" {
+  expect nudge(:planks, plain(:dry, :place)) is some(text) and text.contains("made to happen")
+  expect nudge(:keel, causing(:cut, :tool)) is some(text) and text.contains("isn't wanted")
+  expect nudge(:keel, plain(:cut, :doer)) is some(text) and text.contains("right root")
+  expect nudge(:keel, plain(:sew, :tool)) is some(text) and text.contains("right pattern")
+  expect nudge(:keel, plain(:sew, :doer)) is none
+}
+
+test "hints go from the root to the pattern to the answer" {
+  game = game_at(:planks)
+  expect hint(game, :planks, :root).contains("in hosik (the washing).")
+  expect hint(game, :planks, :pattern).contains("as in dubeka (an anvil), whose root is d-b-k.")
+  expect hint(game, :planks, :pattern).contains("middle consonant, as in nammal (to feed).")
+  expect hint(game, :planks, :answer) == "Put h-s-k into 1u22e3a, and you get husseka."
+}
+
+test "only the last hint names the answer, and its last word finishes the job" {
+  job = each(Job.all)
+  var game = game_at(job)
+  answer = hint(game, job, :answer).trim_suffix(".").words().last() else panic("no hint")
+  expect not hint(game, job, :root).contains(answer)
+  expect not hint(game, job, :pattern).contains(answer)
+  expect game.say(answer)?.finished == job
+}
+
+test "a hint only gives an irregular word that the player has met" {
+  expect not hint(game_at(:nails), :nails, :answer).contains("smidja")
+  expect hint(game_at(:rudder), :rudder, :answer).contains("smidja")
+}
