@@ -6,6 +6,7 @@ pub type Command =
   | words
   | grid
   | job
+  | ship
   | hint
   | help
   | quit
@@ -27,6 +28,7 @@ pub fn parse(line: [u8]) -> Command {
     ["split", word] => :split(copy word.bytes)
     ["split" | "say"] => :help
     ["job" | "look"] => :job
+    ["ship"] => :ship
     ["hint"] => :hint
     ["help"] => :help
     ["quit" | "exit"] => :quit

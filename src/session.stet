@@ -5,6 +5,7 @@ import ./hints
 import ./lexicon { Word }
 import ./notebook
 import ./page { Page }
+import ./picture
 import ./shipwright
 import ./story
 
@@ -33,6 +34,7 @@ pub fn Session.respond(edit self, line: [u8]) -> Text {
     :words => notebook.show_words(edit page, @game)
     :grid => notebook.show_grid(edit page, @game)
     :job => @show_job(edit page)
+    :ship => @show_ship(edit page)
     :hint => @show_hint(edit page)
     :help => show_help(edit page)
     :quit => {
@@ -50,7 +52,7 @@ pub fn Session.respond(edit self, line: [u8]) -> Text {
 fn Session.say(edit self, edit page: Page, letters: [u8]) {
   turn = @game.say(letters) else return shipwright.puzzle_over(edit page, letters)
   shipwright.react(edit page, letters, turn)
-  if turn.finished is none {
+  finished = turn.finished else {
     if @game.job() is some(job) and hints.nudge(job, turn.word) is some(nudge) {
       page.paragraph("({nudge})")
     }
@@ -59,6 +61,7 @@ fn Session.say(edit self, edit page: Page, letters: [u8]) {
   }
 
   @next_hint = :root
+  if picture.is_changed_by(finished) { @show_ship(edit page) }
   if @game.job() is none {
     story.ending(edit page, @game)
     @is_over = true
@@ -80,6 +83,13 @@ fn Session.show_job(self, edit page: Page) {
   if @game.job() is some(job) { story.job(edit page, job) }
 }
 
+fn Session.show_ship(self, edit page: Page) {
+  rows = picture.draw(@game.jobs_done)
+  if rows.is_empty() { return page.paragraph("So far, the ship is a tree.") }
+  page.gap()
+  for row in rows { page.line("          {row}") }
+}
+
 fn Session.show_hint(edit self, edit page: Page) {
   job = @game.job() else return
   page.paragraph(hints.hint(@game, job, @next_hint))
@@ -97,6 +107,7 @@ fn show_help(edit page: Page) {
   page.entry("grid", "lay them out by root and pattern, with the gaps")
   page.entry("split WORD", "take a word apart")
   page.entry("job", "hear the job in hand again")
+  page.entry("ship", "see how the ship is coming along")
   page.entry("hint", "get a clue, then a bigger one, then the answer")
   page.entry("quit", "leave the yard")
 }
