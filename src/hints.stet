@@ -10,9 +10,9 @@ pub fn nudge(job: Job, said: Word) -> Str? {
   same_root = answers.filter(answer => answer.idea == said.idea)
   if same_root.any(answer => answer.pattern.shape == said.pattern.shape) {
     if said.pattern.is_causing {
-      "That's very near what the job needs, but your word has a causing in it that isn't wanted."
+      "Very near! But your word is about making it happen, and that isn't wanted here."
     } else {
-      "That's very near what the job needs, but your word doesn't say that it's made to happen."
+      "Very near! But your word doesn't say that it's made to happen."
     }
   } else if not same_root.is_empty() {
     "That's the right root for the job, in another pattern."

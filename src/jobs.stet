@@ -215,10 +215,7 @@ pub fn Job.script(self) -> Script {
     :rudder => Script {
       setting: "The rudder is carved, and has nothing to hang on.",
       overheard: [
-        heard(
-          plain(:know, :action),
-          "\"Don't ask me, I don't,\" an apprentice seems to be saying.",
-        ),
+        heard(plain(:know, :action), "An apprentice says it, and shakes his head."),
         heard(plain(:know, :doer), "She's the one he goes to ask."),
       ],
       request: "It needs iron pins, from the place where we got the nails. Do you remember what we call it?",

@@ -46,7 +46,7 @@ const layers: List<Layer> = [
       `         /__________ _____\`,
     ],
   },
-  Layer { job: :night, top: 6, rows: [`      *`] },
+  Layer { job: :night, top: 6, rows: [`     (*)`] },
   Layer { job: :rudder, top: 9, rows: [`    /`, `   /`, `  /____`] },
   Layer {
     job: :launch,

@@ -31,7 +31,10 @@ pub fn Session.respond(edit self, line: [u8]) -> Text {
   match commands.parse(line) {
     :say(letters) => @say(edit page, letters)
     :split(letters) => notebook.show_split(edit page, letters)
-    :words => notebook.show_words(edit page, @game)
+    :words => {
+      notebook.show_words(edit page, @game)
+      story.tally(edit page, @game)
+    }
     :grid => notebook.show_grid(edit page, @game)
     :job => @show_job(edit page)
     :ship => @show_ship(edit page)
@@ -100,7 +103,7 @@ fn show_help(edit page: Page) {
   page.paragraph(
     "Compare the words that you overhear. Related words share three consonants, and words of "
       + "the same kind share what's woven around them. Type any word to say it. A wrong one "
-      + "costs nothing, and may bring you something better."
+      + "costs nothing, and may be a word that the yard has been missing."
   )
   page.gap()
   page.entry("words", "list the words that you know, by root")

@@ -59,7 +59,8 @@ test "a useful invention is adopted once, and comes back in the crew's mouths" {
   expect session.reply("mitarub").contains("She chalks mitarub on the yard wall.")
   expect not session.reply("mitarub").contains("chalks")
   expect session.reply("words").contains("mitarub a wheelbarrow (your word, adopted)")
-  expect session.reply("mikadur").contains("arguing over who had the mitarub")
+  expect session.reply("words").contains("You have given the yard 1 of the 31 words")
+  expect session.reply("mikadur").contains("whose turn it is with the mitarub")
   expect not session.reply("torib").contains("mitarub")
 }
 
@@ -76,7 +77,7 @@ test "the ending lists the adopted words" {
   expect reply.contains(
     "numela a mess hall husseka a drying shed mivarrun a crane misanuz a hammock yoddil a shanty"
   )
-  expect reply.contains("You gave the yard 5 of the")
+  expect reply.contains("You have given the yard 5 of the 31 words")
 }
 
 test "hints start again with each job" {

@@ -36,7 +36,7 @@ fn interpret(edit page: Page, letters: [u8], word: Word) {
   said = capitalized(letters.utf8_lossy())
   literal = literal_meaning(word)
   gloss = sense(word).gloss
-  meaning = if literal == gloss { literal } else { "{literal}. That's {gloss}" }
+  meaning = if gloss.starts_with(literal) { gloss } else { "{literal}. That's {gloss}" }
   page.paragraph("\"{said},\" says the shipwright. \"{capitalized(meaning)}.\"")
 }
 

@@ -35,13 +35,26 @@ pub fn job(edit page: Page, job: Job) {
 
 // Shows the crew using a word that the player invented.
 pub fn echo(edit page: Page, word: Word) {
-  gloss = sense(word).gloss
-  page.paragraph(match word.pattern.shape {
-    :action => "Later, you hear the foreman shout \"{word}\" ({gloss}). Your word has caught on."
-    :doer => "Later, a child tells you that she's going to be a {word} ({gloss}) when she grows up."
-    :tool => "Later, you pass two riggers arguing over who had the {word} ({gloss}) last."
-    :place => "Later, a stranger asks the way to the {word} ({gloss}), and three people point."
-  })
+  named = "{word} ({sense(word).gloss})"
+  event = match (word.pattern.shape, word.pattern.is_causing) {
+    (:action, _) => "you hear the foreman shout {named}, and everyone knows what to do"
+    (:doer, false) => "a man comes to the gate, asking for work as a {named}"
+    (:doer, true) => "a child tells you that she's going to be a {named} when she grows up"
+    (:tool, false) => "you pass two riggers arguing over whose turn it is with the {named}"
+    (:tool, true) => "the yard next door sends a boy to ask if they can borrow your {named}"
+    (:place, false) => "a stranger asks the way to the {named}, and three people point"
+    (:place, true) => "you hear an old hand say that there has always been a {named} here"
+  }
+
+  page.paragraph("Later, {event}.")
+}
+
+// Says how many of the useful inventions the player has found.
+pub fn tally(edit page: Page, game: Game) {
+  missing = lexicon.all_words().count(is_useful)
+  page.paragraph(
+    "You have given the yard {game.adopted.size} of the {missing} words that it was missing."
+  )
 }
 
 pub fn ending(edit page: Page, game: Game) {
@@ -51,7 +64,5 @@ pub fn ending(edit page: Page, game: Game) {
   page.paragraph("The ship sails on the evening tide, but your words stay on the yard wall:")
   page.gap()
   for word in game.adopted { page.entry("{word}", sense(word).gloss) }
-
-  wanted = lexicon.all_words().count(is_useful)
-  page.paragraph("You gave the yard {game.adopted.size} of the {wanted} words that it was missing.")
+  tally(edit page, game)
 }
