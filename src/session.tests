@@ -1,3 +1,7 @@
+import ./jobs { Job }
+import ./lexicon { Irregular }
+import ./senses { sense }
+
 // Returns the reply on one line, so that a test doesn't depend on where it wraps.
 fn Session.reply(edit self, line: Str) -> Text { @respond(line).words().list().join(" ") }
 
@@ -89,4 +93,57 @@ test "hints start again with each job" {
   expect session.reply("hint").contains("you get mikadur")
   _ = session.reply("mikadur")
   expect session.reply("hint").contains("in tarab")
+}
+
+fn session_at(job: Job) -> Session {
+  var session = Session.new()
+  for word in walkthrough[..Int(job)] { _ = session.respond(word) }
+  session
+}
+
+fn fits_the_screen(reply: Str) -> Bool { reply.lines().all(row => row.size <= 78) }
+
+test "at every job, every coinage is answered with what it means" {
+  start = session_at(each(Job.all))
+  for word in lexicon.all_words() {
+    var session = copy start
+    reply = session.reply(word.regular_form().utf8_lossy())
+    expect reply.lower_ascii().contains("{sense(word).gloss}.\"")
+  }
+}
+
+type Move = coin(Word) | repeat(Word) | solve | words | grid | ship | job | hint
+
+fn Move.line(self, session: Session) -> Text {
+  match self {
+    :coin(word) => word.regular_form().utf8_lossy()
+    :repeat(word) => "{word}"
+    :solve => walkthrough[session.game.jobs_done]
+    :words => "words"
+    :grid => "grid"
+    :ship => "ship"
+    :job => "job"
+    :hint => "hint"
+  }
+}
+
+test "however the game is played, irregular words keep their forms and the ship can be launched" (
+  start: Job,
+  moves: List<Move>,
+) {
+  var session = session_at(start)
+  for move in moves + List.filled(Job.all.size, Move.solve) {
+    if session.is_over { break }
+    reply = session.respond(move.line(session))
+    expect fits_the_screen(reply)
+
+    // A hint shows how the rules would build the word. The shipwright repeats what was said, but
+    // only to open her reply, where it has a capital.
+    if move == :hint { continue }
+    for irregular in Irregular.all {
+      expect not reply.contains(irregular.word().regular_form().utf8_lossy())
+    }
+  }
+
+  expect session.is_over
 }
