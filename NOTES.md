@@ -13,3 +13,20 @@
 4. No word means two things, so I'm never brought something that I didn't ask for.
 5. I can work out every job from the words that I've overheard, so the ship can always be launched.
 6. Trying a word never costs me anything: no finished job, noted word or adopted word is lost.
+
+## Other rules
+- The language and the jobs are the same in every game, and a game isn't saved.
+- The game ends at the launch, at `quit` or at the end of the input. It prints no prompt, since it
+  only prints whole lines.
+- A line holds one word. Case, the punctuation around a word, "please" and a leading "say" are
+  ignored.
+- `look`, `notebook`, `exit` and `?` stand for `job`, `words`, `quit` and `help`.
+- Every letter but a, e, i, o and u is a consonant, including y.
+- A root is understood even before it has been overheard.
+- Some jobs have several answers. A later job's answer, said early, has to be said again in its turn.
+- A useful word is adopted whether or not a job asked for it. After each job but the last, the crew
+  are heard using one word that was adopted earlier, oldest first, and each word only once.
+- A word that's neither in daily use nor useful is understood and noted, but not adopted.
+- `split` works on any well-formed word, and doesn't count as saying it.
+- Hints cost nothing. For an irregular word, the last hint gives the regular form, and adds the
+  yard's form only if the player has met it.
