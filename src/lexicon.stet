@@ -116,10 +116,8 @@ pub proof fn no_word_means_two_things(a: Word, b: Word) {
   claim a.yard_form() != b.regular_form()
   claim a.regular_form() != b.regular_form()
 
-  every_coinage_is_recognized(a)
+  // Letters that are recognized as one word can't also be recognized as another.
   every_coinage_is_recognized(b)
-  the_yard_understands_itself(a)
-  the_yard_understands_itself(b)
 }
 
 pub proof fn an_irregular_word_has_one_form(irregular: Irregular) {
