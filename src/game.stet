@@ -48,6 +48,12 @@ pub fn Game.say(edit self, letters: [u8]) -> Turn? {
     }
   }
 
+  // No other letters are taken for a word, and letters that she can't follow change nothing.
+  claim match result {
+    some(turn) => letters == turn.word.regular_form() or letters == turn.word.yard_form()
+    none => identical(self, old self)
+  }
+
   // She corrects a word just when it isn't the yard's form, and corrects it to that form.
   claim if result is some(turn) {
     match turn.correction {
@@ -67,6 +73,13 @@ pub fn Game.say(edit self, letters: [u8]) -> Turn? {
   // A useful invention is adopted as soon as it's said, and nothing else is.
   claim every word: Word {
     @adopted.has(word) == ((old @adopted).has(word) or (result?.word == word and is_useful(word)))
+  }
+
+  // The reply is written from the turn, so the turn has to say what really happened.
+  claim if result is some(turn) {
+    turn.finished == (if @jobs_done > old @jobs_done { (old self).job() } else { none })
+      and turn.is_new == not (old @notebook).has(turn.word)
+      and @adopted == if turn.is_newly_adopted { old @adopted + [turn.word] } else { old @adopted }
   }
 
   reading = lexicon.recognize(letters)

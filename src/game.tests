@@ -20,3 +20,9 @@ test "a later job's answer is understood, but doesn't skip ahead" {
   expect game.say("zolif")?.word == plain(:sew, :doer)
   expect game.job() == :keel
 }
+
+test "English isn't taken for a word, even where it's close to one" {
+  var game = Game.new()
+  expect game.say(each("oven", "forge", "smithy", "smidjas", "na", "")) is none
+  expect game == Game.new()
+}

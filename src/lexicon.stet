@@ -105,6 +105,13 @@ pub proof fn every_coinage_is_recognized(word: Word) {
   claim recognize(word.regular_form()) == :regular(word)
 }
 
+// A well-built word on any other root is never taken for one of the yard's, and keeps its pattern.
+pub proof fn a_strange_root_is_not_guessed_at(parts: Parts) {
+  require every idea: Idea { idea.root() != parts.root }
+
+  claim recognize(grammar.weave(parts)) == :unknown_root(parts)
+}
+
 pub proof fn the_yard_understands_itself(word: Word) {
   claim recognize(word.yard_form()).word() == word
 }
