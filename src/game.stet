@@ -14,11 +14,13 @@ pub type Game {
   }
 
   // No finished job, noted word or adopted word is ever lost.
-  claim every method {
-    @jobs_done >= old @jobs_done
-      and @notebook.has_all(old @notebook)
-      and (every word in old @adopted { @adopted.has(word) })
-  }
+  claim every method { nothing_is_lost(old self, self) }
+
+pub spec fn nothing_is_lost(was: Game, now: Game) -> Bool {
+  now.jobs_done >= was.jobs_done
+    and now.notebook.has_all(was.notebook)
+    and (every word in was.adopted { now.adopted.has(word) })
+}
 
 pub fn is_useful(word: Word) -> Bool { sense(word).standing == :useful }
 
@@ -97,6 +99,13 @@ pub fn Game.say(edit self, letters: [u8]) -> Turn? {
   }
 
   Turn { word, is_new, is_newly_adopted, correction, finished }
+}
+
+// Claims can't call `say`, since it edits the game. They use this in its place.
+pub fn Game.after_saying(self, letters: [u8]) -> Game {
+  var game = copy self
+  _ = game.say(letters)
+  game
 }
 
 fn Game.overhear(edit self) {

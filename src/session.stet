@@ -1,6 +1,6 @@
 // One sitting of the game: takes each line that's typed, and returns the text to print.
 import ./commands
-import ./game { Game }
+import ./game { Game, nothing_is_lost }
 import ./hints
 import ./lexicon { Word }
 import ./notebook
@@ -15,6 +15,8 @@ pub type Session {
   next_hint: hints.Level = :root,
   pub readonly is_over: Bool = false,
 }
+  // Game's own claim wouldn't notice the whole game being replaced.
+  claim every method { nothing_is_lost(old @game, @game) }
 
 pub fn Session.new() -> Session { Session {} }
 
@@ -27,6 +29,17 @@ pub fn Session.opening(self) -> Text {
 }
 
 pub fn Session.respond(edit self, line: [u8]) -> Text {
+  // A word is said to the game just once, and no other line, not even `split`, touches the game.
+  claim match commands.parse(line) {
+    :say(letters) => identical(@game, (old @game).after_saying(letters))
+    else => identical(@game, old @game)
+  }
+
+  // Only quitting or launching the ship ends the sitting.
+  claim if not old @is_over and (old @game).job() is not none {
+    @is_over == (commands.parse(line) == :quit or @game.job() is none)
+  }
+
   var page = Page.new()
   match commands.parse(line) {
     :say(letters) => @say(edit page, letters)

@@ -147,3 +147,19 @@ test "however the game is played, irregular words keep their forms and the ship 
 
   expect session.is_over
 }
+
+test "looking things up, and lines that aren't understood, leave the game as it was" {
+  var session = session_at(:planks)
+  was = copy session.game
+  _ = session.respond(
+    each("grid", "words", "job", "ship", "hint", "help", "", "two words", "oven", "mibatuz")
+  )
+  expect session.game == was and not session.is_over
+}
+
+test "splitting a word doesn't say it" {
+  var session = Session.new()
+  word = each("mikadur", "mitarub")  // the first job's answer, and a useful word
+  expect session.reply("split {word}").starts_with("{word} ")
+  expect session.game == Game.new()
+}
