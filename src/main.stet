@@ -3,6 +3,22 @@ import io
 import ./session { Session }
 
 fn main() {
+  // There's one sitting: each line is answered by the session that answered the line before.
+  claim before Session.respond(session, _) {
+    not Session.respond called
+      or (last Session.respond(previous, _) returned _ and identical(session, previous))
+  }
+
+  // What's answered is the line that was just typed.
+  claim before Session.respond(_, line) {
+    last io.Reader.read_line returned some(typed) and line == typed
+  }
+
+  // The opening and every reply are written out whole.
+  claim Session.opening called
+  claim after Session.opening returned opening { io.write_stdout(opening.bytes) called }
+  claim after Session.respond returned reply { io.write_stdout(reply.bytes) called }
+
   var session = Session.new(), input = io.stdin()
   io.write_stdout(session.opening())
   while not session.is_over {

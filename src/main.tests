@@ -18,3 +18,16 @@ test "the game ends quietly when the input does" with scenarios {
     expect result.stdout.contains("an apple") and result.stdout.contains("a needle")
   })
 }
+
+test "the program prints the session's replies and nothing else, until it's over" with scenarios {
+  lines = ["mikadur", "", "oven", "grid", "split torib", "nommil", "torib", "words", "quit"]
+  var session = Session.new()
+  var stdout = session.opening()
+  for line in lines { stdout.add(session.respond(line)) }
+
+  scenarios.run(main, autostart: false, () => {
+    result = run_command("", input: "{lines.join("\n")}\nnumela\n")
+    expect result.exit_code == 0 and result.stderr == ""
+    expect result.stdout == stdout
+  })
+}
