@@ -13,6 +13,12 @@ pub type Game {
     is_useful(word) and @adopted.count(other => other == word) == 1
   }
 
+  // The notebook has all that was overheard up to the job in hand, and every adopted word.
+  claim every job: Job, word: Word {
+    if Int(job) <= @jobs_done and job.overheard_words().has(word) { @notebook.has(word) }
+  }
+  claim every word in @adopted { @notebook.has(word) }
+
   // No finished job, noted word or adopted word is ever lost.
   claim every method { nothing_is_lost(old self, self) }
 
@@ -25,9 +31,9 @@ pub spec fn nothing_is_lost(was: Game, now: Game) -> Bool {
 pub fn is_useful(word: Word) -> Bool { sense(word).standing == :useful }
 
 pub fn Game.new() -> Game {
-  var game = Game {}
-  game.overhear()
-  game
+  claim result.jobs_done == 0 and result.adopted.is_empty()
+
+  Game { notebook: Set.of(Job.all[0].overheard_words()) }
 }
 
 // Returns the job in hand, or none once the ship is launched.
@@ -77,6 +83,14 @@ pub fn Game.say(edit self, letters: [u8]) -> Turn? {
     @adopted.has(word) == ((old @adopted).has(word) or (result?.word == word and is_useful(word)))
   }
 
+  // The notebook gains the word, and what's overheard at a new job, and nothing else.
+  claim every word: Word {
+    @notebook.has(word)
+      == ((old @notebook).has(word)
+        or result?.word == word
+        or (@job() is some(job) and job.overheard_words().has(word)))
+  }
+
   // The reply is written from the turn, so the turn has to say what really happened.
   claim if result is some(turn) {
     turn.finished == (if @jobs_done > old @jobs_done { (old self).job() } else { none })
@@ -95,7 +109,7 @@ pub fn Game.say(edit self, letters: [u8]) -> Turn? {
   if is_newly_adopted { @adopted.push(word) }
   if finished is not none {
     @jobs_done += 1
-    @overhear()
+    if Job.all.get(@jobs_done) is some(next) { @notebook.extend(next.overheard_words()) }
   }
 
   Turn { word, is_new, is_newly_adopted, correction, finished }
@@ -106,9 +120,4 @@ pub fn Game.after_saying(self, letters: [u8]) -> Game {
   var game = copy self
   _ = game.say(letters)
   game
-}
-
-fn Game.overhear(edit self) {
-  job = @job() else return
-  @notebook.extend(job.script().overheard.map(overheard => overheard.word))
 }

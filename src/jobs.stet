@@ -30,6 +30,10 @@ pub fn Job.answer_for(self, word: Word) -> Answer? {
   @script().answers.first_where(answer => answer.word == word)
 }
 
+pub fn Job.overheard_words(self) -> List<Word> {
+  @script().overheard.map(overheard => overheard.word)
+}
+
 pub fn Job.script(self) -> Script {
   match self {
     :keel => Script {
