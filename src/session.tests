@@ -1,9 +1,9 @@
 import ./jobs { Job }
 import ./lexicon { Irregular }
+import ./screen { unwrapped }
 import ./senses { sense }
 
-// Returns the reply on one line, so that a test doesn't depend on where it wraps.
-fn Session.reply(edit self, line: Str) -> Text { @respond(line).words().list().join(" ") }
+fn Session.reply(edit self, line: Str) -> Text { unwrapped(@respond(line)) }
 
 test "a coinage is interpreted, and brought" {
   var session = Session.new()
