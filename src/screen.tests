@@ -3,6 +3,10 @@
 // Returns the reply on one line, so that a test doesn't depend on where it wraps.
 pub fn unwrapped(reply: Str) -> Text { reply.words().list().join(" ") }
 
+pub fn paragraphs(reply: Str) -> List<Text> {
+  reply.split_text("\n\n").map(block => unwrapped(block)).filter(block => not block.is_empty())
+}
+
 // Returns the rows of the reply's two-column lists, each as one line, such as "kadar to cut".
 pub fn entries(reply: Str) -> List<Text> {
   var rows = List<Text>(), is_in_entry = false

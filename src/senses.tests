@@ -13,6 +13,22 @@ test "a literal meaning is made of the root's and the pattern's" {
   expect literal_meaning(causing(:dry, :place)) == "a place for making something dry out"
 }
 
+test "each root and each pattern gives a word its own part of the meaning" {
+  expect grammar.patterns.map(pattern => literal_meaning(Word { idea: :sing, pattern })) == [
+    "to sing",
+    "one that sings",
+    "a tool for singing",
+    "a place for singing",
+    "to make someone sing",
+    "one that makes someone sing",
+    "a tool for making someone sing",
+    "a place for making someone sing",
+  ]
+
+  for idea in Idea.all { expect verb_for(idea).base.starts_with(idea.name) }
+  expect Set.of(all_words().map(literal_meaning)).size == all_words().size
+}
+
 test "no two words bring the same thing" {
   words = all_words()
   expect Set.of(words.map(word => "{sense(word).gloss}")).size == words.size

@@ -1,0 +1,91 @@
+// The language and the jobs' answers, written out by hand. Tests take their spellings from here, so
+// don't work any of this out from the grammar, the lexicon or the scripts that it checks.
+import ./jobs { Job }
+import ./lexicon { Idea, Word }
+import ./senses
+
+pub table root_of(idea: Idea) -> Str {
+  :strike => "dbk"
+  :cut    => "kdr"
+  :carry  => "trb"
+  :eat    => "nml"
+  :burn   => "rgz"
+  :bend   => "glv"
+  :dry    => "hsk"
+  :rise   => "vrn"
+  :sew    => "zlf"
+  :see    => "tvl"
+  :sleep  => "snz"
+  :sing   => "ydl"
+  :float  => "plm"
+  :know   => "mrk"
+}
+
+// Returns what the rules make of a word.
+pub fn coinage(word: Word) -> Text {
+  root = root_of(word.idea)
+  middle = root[1..2].repeat(if word.pattern.is_causing { 2 } else { 1 })
+  match word.pattern.shape {
+    :action => "{root[..1]}a{middle}a{root[2..]}"
+    :doer => "{root[..1]}o{middle}i{root[2..]}"
+    :tool => "mi{root[..1]}a{middle}u{root[2..]}"
+    :place => "{root[..1]}u{middle}e{root[2..]}a"
+  }
+}
+
+// Returns what the yard says for a word.
+pub fn yard_word(word: Word) -> Text {
+  match coinage(word) {
+    "ruggeza" => "smidja"
+    "mitavvul" => "tavu"
+    "nommil" => "bruna"
+    "polim" => "nau"
+    "morik" => "usta"
+    else => coinage(word)
+  }
+}
+
+// Returns the coinages that finish a job, and what each of them means.
+pub fn answers_to(job: Job) -> List<(Str, Str)> {
+  match job {
+    :keel => [("mikadur", "a saw")]
+    :timber => [("torib", "a porter")]
+    :lunch => [("numela", "a mess hall")]
+    :ribs => [("gallav", "to bend something")]
+    :planks => [("husseka", "a drying shed")]
+    :nails | :rudder => [("ruggeza", "a forge")]
+    :mast => [("mivarrun", "a crane"), ("vorrin", "a hoister")]
+    :sail => [("zolif", "a sailmaker")]
+    :night => [("mitavvul", "a lantern")]
+    :rest => [
+      ("misanuz", "a hammock"),
+      ("suneza", "a bunkhouse"),
+      ("sannaz", "to lull"),
+      ("sonniz", "a bore"),
+      ("misannuz", "a lullaby"),
+      ("sunneza", "a committee room"),
+    ]
+    :haul => [("yoddil", "a shanty leader"), ("miyaddul", "a fiddle")]
+    :launch => [("pallam", "to launch")]
+  }
+}
+
+pub fn finishes(job: Job, word: Word) -> Bool {
+  answers_to(job).any(((answer, _)) => answer == coinage(word))
+}
+
+test "the lexicon spells every word as the phrasebook does" {
+  for word in lexicon.all_words() {
+    expect word.regular_form() == coinage(word).bytes
+    expect word.yard_form() == yard_word(word).bytes
+    expect "{word}" == yard_word(word)
+  }
+}
+
+test "each job has the phrasebook's answers, with their meanings" {
+  job = each(Job.all)
+  listed = job.script().answers
+    .map(answer => { "{coinage(answer.word)}: {senses.sense(answer.word).gloss}" })
+
+  expect listed == answers_to(job).map(((answer, meaning)) => "{answer}: {meaning}")
+}

@@ -1,0 +1,69 @@
+// These go through a whole session, since what matters is what reaches the player.
+import ./jobs { Job }
+import ./phrasebook { answers_to, coinage, finishes, yard_word }
+import ./screen { paragraphs, unwrapped }
+import ./session { Session }
+
+fn session_at(job: Job) -> Session {
+  var session = Session.new()
+  for earlier in Job.all[..Int(job)] { _ = session.respond(answers_to(earlier)[0].0) }
+  session
+}
+
+test "at every job, a word is corrected just when the yard says it another way, every time" {
+  start = session_at(each(Job.all))
+  for word in lexicon.all_words() {
+    var session = copy start
+    for said in [coinage(word), yard_word(word), coinage(word)] {
+      reply = unwrapped(session.respond(said))
+      if said == yard_word(word) {
+        expect not reply.contains("but we say")
+      } else {
+        expect reply.contains("You built that by the rules, but we say {yard_word(word)}.")
+      }
+    }
+  }
+}
+
+test "at every job, she brings what was asked for in either form, and nothing else" {
+  job = each(Job.all)
+  start = session_at(job)
+  words = lexicon.all_words()
+  deeds = words.map(word => sense(word).scene)
+    + Job.all.flat_map(any_job => any_job.script().answers.map(answer => answer.outcome))
+
+  for word in words {
+    deed = if finishes(job, word) {
+      job.script().answers.first_where(answer => answer.word == word)?.outcome
+        else panic("unlisted")
+    } else {
+      sense(word).scene
+    }
+
+    for said in Set.of([coinage(word), yard_word(word)]) {
+      var session = copy start
+      reply = paragraphs(session.respond(said))
+      thought = reply[0].lower_ascii()
+      expect thought.starts_with("\"{said},\" says the shipwright. \"{literal_meaning(word)}")
+      expect thought.ends_with("{sense(word).gloss}.\"")
+      expect reply.filter(paragraph => deeds.has(paragraph)) == [deed]
+    }
+  }
+}
+
+test "a strange root's pattern is understood, and nothing is brought" {
+  (said, meaning) = each(
+    ("bataz", "to do"),
+    ("botiz", "one that does"),
+    ("mibatuz", "a tool for doing"),
+    ("buteza", "a place for doing"),
+    ("battaz", "to make something do"),
+    ("bottiz", "one that makes something do"),
+    ("mibattuz", "a tool for making something do"),
+    ("butteza", "a place for making something do"),
+  )
+  var session = Session.new()
+  expect unwrapped(session.respond(said))
+    == "\"That's well built,\" says the shipwright. \"It's {meaning} b-t-z. "
+      + "But b-t-z isn't a root that we have in this yard, so I can't fetch it.\""
+}
