@@ -1,6 +1,6 @@
 // One sitting of the game: takes each line that's typed, and returns the text to print.
 import ./commands
-import ./game { Game, nothing_is_lost }
+import ./game { Game, Turn, nothing_is_lost }
 import ./hints
 import ./lexicon { Word }
 import ./notebook
@@ -82,14 +82,15 @@ fn Session.say(edit self, edit page: Page, letters: [u8]) {
     story.ending(edit page, @game)
     @is_over = true
   } else {
-    @echo_adopted_word(edit page, turn.word)
+    @echo_adopted_word(edit page, turn)
     @show_job(edit page)
   }
 }
 
-// One word comes back between jobs. The one that was just said needs time to get around.
-fn Session.echo_adopted_word(edit self, edit page: Page, just_said: Word) {
-  if @game.adopted.get(@echoed) is some(word) and word != just_said {
+// One word comes back between jobs. One that has only just been adopted needs time to get around.
+fn Session.echo_adopted_word(edit self, edit page: Page, turn: Turn) {
+  just_adopted: Word? = if turn.is_newly_adopted { turn.word } else { none }
+  if @game.adopted.get(@echoed) is some(word) and word != just_adopted {
     story.echo(edit page, word)
     @echoed += 1
   }

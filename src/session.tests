@@ -68,6 +68,18 @@ test "a useful invention is adopted once, and comes back in the crew's mouths" {
   expect not session.reply("torib").contains("mitarub")
 }
 
+test "a word that was adopted earlier comes back, even after the job that it finishes" {
+  var session = Session.new()
+  for word in ["mitarub", "migaluv", "numela", "mikadur", "torib"] { _ = session.reply(word) }
+  expect session.reply("numela").contains("Later, a stranger asks the way to the numela")
+}
+
+test "a word that has only just been adopted waits for the next job" {
+  var session = session_at(:lunch)
+  expect not session.reply("numela").contains("Later,")
+  expect session.reply("gallav").contains("Later, a stranger asks the way to the numela")
+}
+
 test "a curiosity is understood, but not adopted" {
   var session = Session.new()
   reply = session.reply("golliv")
