@@ -1,4 +1,5 @@
 // Reads a line that the player typed.
+import unicode
 
 pub type Command =
   | say(List<u8>)
@@ -17,7 +18,7 @@ pub type Command =
 pub fn parse(line: [u8]) -> Command {
   lowered = line.lower_ascii()
   words = lowered.words()
-    .map(word => word.trim_chars(punctuation).utf8_lossy())
+    .map(word => without_punctuation(word.utf8_lossy()))
     .filter(word => word is not "" | "please")
 
   match words {
@@ -37,4 +38,7 @@ pub fn parse(line: [u8]) -> Command {
   }
 }
 
-const punctuation = ascii_set(".,!?;:'\"")
+fn without_punctuation(word: Str) -> Text { unicode.trim_where(word, is_punctuation) }
+
+// U+FFFD stands for a byte that isn't text. It counts as a symbol, but it may have been a letter.
+fn is_punctuation(c: Char) -> Bool { c != '\u{fffd}' and unicode.is_punctuation_or_symbol(c) }

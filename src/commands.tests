@@ -5,12 +5,32 @@ test "a word can be said in several ways" {
   expect parse(line) == :say(copy "mikadur".bytes)
 }
 
+test "any punctuation around a word is ignored" {
+  (opening, closing) = each(("(", ")"), ("[", "]"), ("`", "`"), ("-", "-"), ("“", "”"), ("¿", "…"))
+  expect parse("{opening}tavu{closing}") == :say(copy "tavu".bytes)
+  expect parse("split {opening}tavu{closing}") == :split(copy "tavu".bytes)
+}
+
+test "a word can be copied from the grid with its star" {
+  expect parse("tavu*") == :say(copy "tavu".bytes)
+}
+
+test "nothing else is dropped from a word, so it can't turn into another" {
+  word = each("ta-vu", "tavu2", "tavué", "t.avu")
+  expect parse(word) == :say(copy word.bytes)
+
+  // A byte that isn't text might have been a letter.
+  expect parse(concat(["tavu", [0xe9]])) is :say(letters) and letters != "tavu".bytes
+}
+
 test "other lines" {
   expect parse(each("", "  ", "...")) == :nothing
   expect parse(each("help", "?")) == :help
   expect parse(each("quit", "Exit")) == :quit
   expect parse("split Kadar") == :split(copy "kadar".bytes)
-  expect parse("split") == :help
+  expect parse(each("split", "say")) == :help
+  expect parse(each("words", "notebook")) == :words
+  expect parse(each("job", "look")) == :job
   expect parse("bring me a saw") == :too_many_words
 }
 
@@ -18,4 +38,13 @@ test "no command hides a word of the language" {
   word = each(lexicon.all_words())
   letters = each(word.regular_form(), word.yard_form())
   expect parse(letters) == :say(letters)
+}
+
+test "every word can be said or split, in capitals and with good manners" {
+  word = each(lexicon.all_words())
+  for letters in [word.regular_form(), word.yard_form()] {
+    shouted = letters.upper_ascii().utf8_lossy()
+    expect parse("Please say '{shouted}', please!") == :say(letters)
+    expect parse("Split {shouted}.") == :split(letters)
+  }
 }
