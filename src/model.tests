@@ -1,0 +1,164 @@
+// Plays generated games against a plain model of NOTES.md. It only sees what the player sees, and
+// takes its spellings and answers from the phrasebook.
+import ./jobs { Job }
+import ./lexicon { Irregular, Word, all_words }
+import ./phrasebook { answers_to, coinage, finishes, root_of, yard_word }
+import ./screen { entries, paragraphs, unwrapped }
+import ./senses { sense }
+import ./session { Session }
+
+data Model {
+  jobs_done: Size = 0,
+  noted: List<Word> = [],
+  adopted: List<Word> = [],
+  unechoed: List<Word> = [],
+}
+
+fn Model.job(self) -> Job? { Job.all.get(@jobs_done) }
+
+fn Model.overhear(edit self) {
+  job = @job() else return
+  for heard in job.script().overheard { @noted.push_unique(heard.word) }
+}
+
+// What a reply should announce, besides the word's meaning.
+data News { is_adopted: Bool = false, is_curiosity: Bool = false, echo: Word? = none }
+
+fn Model.say(edit self, word: Word) -> News {
+  var news = News {
+    is_adopted: sense(word).standing == :useful and not @adopted.has(word),
+    is_curiosity: sense(word).standing == :curious and not @noted.has(word),
+  }
+
+  @noted.push_unique(word)
+  if @job() is some(job) and finishes(job, word) {
+    @jobs_done += 1
+    @overhear()
+    if job != :launch and not @unechoed.is_empty() { news.echo = @unechoed.remove(0) }
+  }
+
+  if news.is_adopted {
+    @adopted.push(word)
+    @unechoed.push(word)
+  }
+
+  news
+}
+
+fn is_irregular(word: Word) -> Bool { yard_word(word) != coinage(word) }
+
+fn Model.expect_news(self, reply: Str, news: News) {
+  text = unwrapped(reply)
+  if news.is_adopted and @adopted.last() is some(word) {
+    expect text.contains("She chalks {yard_word(word)} on the yard wall.")
+  } else {
+    expect not text.contains("She chalks")
+  }
+
+  expect text.contains("Nobody has ever called it that") == news.is_curiosity
+  echoes = paragraphs(reply).filter(paragraph => paragraph.starts_with("Later,"))
+  if news.echo is some(word) {
+    expect echoes is [echo] and echo.contains("{yard_word(word)} ({sense(word).gloss})")
+  } else {
+    expect echoes.is_empty()
+  }
+}
+
+// Looks at a copy of the session, so that looking can't affect the game that's being played.
+fn reply_to(session: Session, line: Str) -> Text {
+  var onlooker = copy session
+  onlooker.respond(line)
+}
+
+fn Model.expect_state(self, session: Session) {
+  expect session.is_over == (@job() is none)
+  if not session.is_over {
+    expect reply_to(session, "job").contains("- {@jobs_done + 1} of 13: ")
+  }
+
+  noted = all_words().filter(word => @noted.has(word))
+  listing = reply_to(session, "words")
+  expect entries(listing) == noted.map(word => {
+    if is_irregular(word) { return "{yard_word(word)} {sense(word).gloss} (irregular)" }
+    remark = if @adopted.has(word) { " (your word, adopted)" } else { "" }
+    "{yard_word(word)} {sense(word).gloss}{remark}"
+  })
+
+  expect listing.contains("You have given the yard {@adopted.size} of the 31 words")
+
+  rows = reply_to(session, "grid").lines().map(line => "{line}")
+  cells =
+    rows.filter(row => row.get(3) == '-').flat_map(row => row[20..].words().map(cell => "{cell}"))
+  expect cells.filter(cell => cell != ".").sorted()
+    == noted.map(word => yard_word(word) + if is_irregular(word) { "*" } else { "" }).sorted()
+}
+
+type Form = coined | yard
+type Aside = words | grid | ship | job | hint | help
+
+type Move =
+  | say(Word, Form)
+  | say_irregular(Irregular, Form)
+  | say_answer(Job, choice: u8)  // early, late or in its turn
+  | solve(choice: u8)
+  | split(Word, Form)
+  | split_answer
+  | aside(Aside)
+  | mumble(Mumble)
+
+table Mumble   | line: Str {
+  english      | "oven"
+  strange_root | "mibatuz"
+  misbuilt     | "mikadar"
+  two_words    | "mikadur torib"
+  silence      | ""
+}
+
+fn spelled(word: Word, form: Form) -> Text {
+  if form == :coined { coinage(word) } else { yard_word(word) }
+}
+
+fn answer(job: Job, choice: u8) -> Str { answers_to(job)[choice % answers_to(job).size].0 }
+
+fn Move.line(self, job: Job) -> Text {
+  match self {
+    :say(word, form) => spelled(word, form)
+    :say_irregular(irregular, form) => spelled(irregular.word(), form)
+    :say_answer(other, choice) => answer(other, choice)
+    :solve(choice) => answer(job, choice)
+    :split(word, form) => "split {spelled(word, form)}"
+    :split_answer => "split {answer(job, 0)}"
+    :aside(aside) => aside.name
+    :mumble(mumble) => mumble.line
+  }
+}
+
+// Makes the moves, and then finishes whichever jobs are left.
+fn play(moves: [Move]) {
+  var session = Session.new(), model = Model {}, reply = ""
+  model.overhear()
+  model.expect_state(session)
+  for move in moves + List.filled(Job.all.size, Move.solve(0)) {
+    job = model.job() else break
+    line = move.line(job)
+    said = all_words().first_where(word => line == coinage(word) or line == yard_word(word))
+    news = if said is some(word) { model.say(word) } else { News {} }
+    reply = session.respond(line)
+    expect reply.lines().all(row => row.size <= 78)
+    model.expect_news(reply, news)
+    model.expect_state(session)
+  }
+
+  // The ending lists what was adopted, oldest first.
+  (_, some(ending)) = reply.cut_text("the yard wall:") else panic("the game didn't end")
+  expect entries(ending) == model.adopted.map(word => "{yard_word(word)} {sense(word).gloss}")
+}
+
+test "the screen agrees with a plain model of the game" (start: Job, moves: List<Move>) {
+  play(List.filled(Int(start), Move.solve(0)) + moves)
+}
+
+test "a player can say every word in the language, and the ship is still launched" {
+  words = all_words().filter(word => not finishes(:launch, word))
+  play(words.map(word => Move.say(word, :coined)) + words.map(word => Move.say(word, :yard)))
+}
