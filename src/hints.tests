@@ -35,3 +35,12 @@ test "a hint only gives an irregular word that the player has met" {
   expect not hint(game_at(:nails), :nails, :answer).contains("smidja")
   expect hint(game_at(:rudder), :rudder, :answer).contains("smidja")
 }
+
+test "a hint gives an irregular word that the player met by coining it early" {
+  expect hint(game_at(:night), :night, :answer).ends_with("you get mitavvul.")
+
+  var game = Game.new()
+  _ = game.say("mitavvul")
+  for job in Job.all[..Int(Job.night)] { _ = game.say(job.script().answers[0].word.yard_form()) }
+  expect hint(game, :night, :answer).ends_with("the yard says tavu.")
+}

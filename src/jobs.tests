@@ -1,3 +1,4 @@
+import unicode
 import ./senses { sense }
 
 // Returns the words that have been overheard by the time that this job is asked for.
@@ -31,4 +32,18 @@ test "the crew only use words that the yard already has" {
 
 test "a word that gets a job done is never dismissed as a curiosity" {
   expect each(Job.all).script().answers.all(answer => sense(answer.word).standing != :curious)
+}
+
+// Such a word could give an answer away, or show an irregular word in another form.
+test "the jobs and the scenes never spell a word of the language" {
+  var prose = lexicon.all_words().map(word => "{sense(word).gloss} {sense(word).scene}")
+  for script in Job.all.map(job => job.script()) {
+    prose.push("{script.setting} {script.request}")
+    for heard in script.overheard { prose.push(heard.occasion) }
+    for answer in script.answers { prose.push(answer.outcome) }
+  }
+
+  text = prose.join(" ").lower_ascii()
+  tokens = unicode.split_where(text, c => not unicode.is_letter(c))
+  expect tokens.filter(token => lexicon.recognize(token).word() is not none) == []
 }

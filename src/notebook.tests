@@ -1,3 +1,6 @@
+import ./phrasebook { coinage, root_of, yard_word }
+import ./screen { unwrapped }
+
 fn printed(show: fn(edit Page)) -> List<Text> {
   var page = Page.new()
   show(edit page)
@@ -47,6 +50,30 @@ test "every regular word is shown with the root and pattern that made it" {
   lines = printed((edit page) => show_split(edit page, word.regular_form()))
   expect lines[1].contains("root {word.idea.root().dashed()}:")
   expect lines[2].ends_with(": {word.pattern.name()}")
+}
+
+test "every regular word's letters are shared out between its root and its pattern" {
+  for word in lexicon.all_words() {
+    lines = printed((edit page) => show_split(edit page, coinage(word)))
+    [whole, root, pattern] = lines[..3].map(line => line.trim().cut(' ').0) else panic("three rows")
+    expect whole == coinage(word) and root.size == whole.size and pattern.size == whole.size
+    for at, letter in whole.bytes { expect [root[at], pattern[at]].sorted() == ['.', letter] }
+
+    var consonants = root.bytes.filter(letter => letter != '.')
+    consonants.dedup()
+    expect consonants == root_of(word.idea).bytes
+
+    remark = if yard_word(word) == whole { "" } else { " But the yard says {yard_word(word)}." }
+    expect unwrapped(lines[3..].join(" ")) == "Together: {literal_meaning(word)}.{remark}"
+  }
+}
+
+test "an irregular word isn't split, and keeps its form and its meaning" {
+  word = each(lexicon.Irregular.all).word()
+  lines = printed((edit page) => show_split(edit page, yard_word(word)))
+  expect unwrapped(lines.join(" "))
+    == "The word {yard_word(word)} is irregular, so it doesn't come apart. "
+      + "It means {sense(word).gloss}: {literal_meaning(word)}."
 }
 
 test "other words say why they can't be split" {
