@@ -1,4 +1,5 @@
 import ./lexicon { causing, plain }
+import ./phrasebook { coinage, finishes, root_of }
 
 fn game_at(job: Job) -> Game {
   var game = Game.new()
@@ -43,4 +44,40 @@ test "a hint gives an irregular word that the player met by coining it early" {
   _ = game.say("mitavvul")
   for job in Job.all[..Int(Job.night)] { _ = game.say(job.script().answers[0].word.yard_form()) }
   expect hint(game, :night, :answer).ends_with("the yard says tavu.")
+}
+
+// Returns the words that a hint holds up as examples, in order.
+fn examples_in(hint: Str) -> List<Word> {
+  hint.words().filter_map(token => lexicon.all_words().first_where(word => coinage(word) == token))
+}
+
+test "a hint's examples are words that the player has met, and show what it says they do" {
+  job = each(Job.all)
+  game = game_at(job)
+  wanted = job.script().answers[0].word
+  roots = examples_in(hint(game, job, :root))
+  expect roots is [relative] and relative.idea == wanted.idea
+
+  text = hint(game, job, :pattern)
+  patterns = examples_in(text)
+  expect patterns.size == if wanted.pattern.is_causing { 2 } else { 1 }
+  expect patterns[0] == plain(patterns[0].idea, wanted.pattern.shape)
+  expect text.replace("-", "").contains("whose root is {root_of(patterns[0].idea)}.")
+  expect patterns[1..].all(doubled => doubled.pattern.is_causing)
+  expect (roots + patterns).all(word => game.notebook.has(word))
+}
+
+test "a nudge is true of every wrong word at every job" {
+  job = each(Job.all)
+  answers = lexicon.all_words().filter(word => finishes(job, word))
+  for said in lexicon.all_words().filter(word => not finishes(job, word)) {
+    text = nudge(job, said) else ""
+    is_right_root = answers.any(answer => answer.idea == said.idea)
+    expect text.contains("doesn't say that it's made")
+      == answers.has(causing(said.idea, said.pattern.shape))
+    expect text.contains("isn't wanted") == answers.has(plain(said.idea, said.pattern.shape))
+    expect (text.contains("right root") or text.contains("Very near")) == is_right_root
+    expect text.contains("right pattern")
+      == (not is_right_root and answers.any(answer => answer.pattern == said.pattern))
+  }
 }

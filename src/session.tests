@@ -107,6 +107,13 @@ test "hints start again with each job" {
   expect session.reply("hint").contains("in tarab")
 }
 
+test "looking things up doesn't start the hints again" {
+  var session = Session.new()
+  _ = session.reply("hint")
+  _ = session.reply(each("job", "words", "grid", "ship", "help", "split kadar", "oven", ""))
+  expect session.reply("hint").contains("as in midabuk")
+}
+
 fn session_at(job: Job) -> Session {
   var session = Session.new()
   for word in walkthrough[..Int(job)] { _ = session.respond(word) }

@@ -16,6 +16,7 @@ test "at every job, a word is corrected just when the yard says it another way, 
     var session = copy start
     for said in [coinage(word), yard_word(word), coinage(word)] {
       reply = unwrapped(session.respond(said))
+      expect reply.contains("you said it as we do") == (said != coinage(word))
       if said == yard_word(word) {
         expect not reply.contains("but we say")
       } else {
