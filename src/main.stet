@@ -14,6 +14,13 @@ fn main() {
     last io.Reader.read_line returned some(typed) and line == typed
   }
 
+  // No line is skipped, and the program only stops when the sitting or the input is over.
+  claim after io.Reader.read_line returned some(typed) { Session.respond(line: typed) called }
+  claim if succeeds {
+    io.Reader.read_line returned none
+      or any Session.respond(session, _) returned _ { session.is_over }
+  }
+
   // The opening and every reply are written out whole.
   claim Session.opening called
   claim after Session.opening returned opening { io.write_stdout(opening.bytes) called }
