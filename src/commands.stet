@@ -16,6 +16,11 @@ pub type Command =
 
 // Case and punctuation don't matter, so "Mikadur, please!" says mikadur.
 pub fn parse(line: [u8]) -> Command {
+  // She only hears letters that were typed, so no other word can be put in the player's mouth.
+  tested claim if result is :say(letters) | :split(letters) and letters.all(byte => byte < 128) {
+    line.lower_ascii().contains(letters)
+  }
+
   lowered = line.lower_ascii()
   words = lowered.words()
     .map(word => without_punctuation(word.utf8_lossy()))
