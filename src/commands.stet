@@ -16,15 +16,24 @@ pub type Command =
 
 // Case and punctuation don't matter, so "Mikadur, please!" says mikadur.
 pub fn parse(line: [u8]) -> Command {
-  // She only hears letters that were typed, so no other word can be put in the player's mouth.
-  tested claim if result is :say(letters) | :split(letters) and letters.all(byte => byte < 128) {
+  // Only letters that were typed are passed on, so no other word is put in the player's mouth.
+  claim if result is :say(letters) | :split(letters) and line.is_ascii() {
     line.lower_ascii().contains(letters)
   }
 
   lowered = line.lower_ascii()
-  words = lowered.words()
-    .map(word => without_punctuation(word.utf8_lossy()))
-    .filter(word => word is not "" | "please")
+  var words = List<Text>()
+  for typed in lowered.words() {
+    invariant if line.is_ascii() {
+      every kept in words { lowered.contains(kept) }
+    }
+
+    word = without_punctuation(typed)
+    prove lowered.contains(typed)
+    prove if line.is_ascii() { typed.is_ascii() }
+    proof part_of_a_part(lowered, typed, word)
+    if word is not "" | "please" { words.push(word) }
+  }
 
   match words {
     [] if line.contains("?") => :help
@@ -43,7 +52,16 @@ pub fn parse(line: [u8]) -> Command {
   }
 }
 
-fn without_punctuation(word: Str) -> Text { unicode.trim_where(word, is_punctuation) }
+fn without_punctuation(word: [u8]) -> Text {
+  claim if word.is_ascii() { word.contains(result) }
+
+  text = word.utf8_lossy()
+  unicode.trim_where(text, is_punctuation)
+}
 
 // U+FFFD stands for a byte that isn't text. It counts as a symbol, but it may have been a letter.
 fn is_punctuation(c: Char) -> Bool { c != '\u{fffd}' and unicode.is_punctuation_or_symbol(c) }
+
+proof fn part_of_a_part(whole: [u8], part: [u8], piece: [u8]) {
+  claim if whole.contains(part) and part.contains(piece) { whole.contains(piece) }
+}

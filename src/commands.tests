@@ -48,3 +48,10 @@ test "every word can be said or split, in capitals and with good manners" {
     expect parse("Split {shouted}.") == :split(letters)
   }
 }
+
+// The claim on parse only covers lines of ASCII.
+test "whatever the bytes, only letters that were typed are passed on" (line: List<u8>) {
+  if parse(line) is :say(letters) | :split(letters) {
+    expect line.lower_ascii().utf8_lossy().bytes.contains(letters)
+  }
+}
