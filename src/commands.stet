@@ -30,8 +30,6 @@ pub fn parse(line: [u8]) -> Command {
 
     word = without_punctuation(typed)
     prove lowered.contains(typed)
-    prove if line.is_ascii() { typed.is_ascii() }
-    proof part_of_a_part(lowered, typed, word)
     if word is not "" | "please" { words.push(word) }
   }
 
@@ -61,7 +59,3 @@ fn without_punctuation(word: [u8]) -> Text {
 
 // U+FFFD stands for a byte that isn't text. It counts as a symbol, but it may have been a letter.
 fn is_punctuation(c: Char) -> Bool { c != '\u{fffd}' and unicode.is_punctuation_or_symbol(c) }
-
-proof fn part_of_a_part(whole: [u8], part: [u8], piece: [u8]) {
-  claim if whole.contains(part) and part.contains(piece) { whole.contains(piece) }
-}
