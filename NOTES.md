@@ -18,8 +18,8 @@
 - The language and the jobs are the same in every game, and a game isn't saved.
 - The game ends at the launch, at `quit` or at the end of the input. It prints no prompt, since it
   only prints whole lines.
-- A line holds one word. Case, the punctuation around a word, "please" and a leading "say" are
-  ignored.
+- A line holds one word. Case, any punctuation or symbols around a word (such as the grid's star),
+  "please" and a leading "say" are ignored.
 - `look`, `notebook`, `exit` and `?` stand for `job`, `words`, `quit` and `help`.
 - Every letter but a, e, i, o and u is a consonant, including y.
 - A root is understood even before it has been overheard.

@@ -31,29 +31,54 @@ all 112 words bring something of their own. The yard is missing 31 of them.
 | `help`, `quit` | list these commands, or leave |
 
 ## What's proved
+Of the language:
 - Any three consonants, woven into any pattern, come apart into that same root and pattern.
-- Any of the yard's roots in any pattern is understood as that word, at any point in any game. So is
-  each irregular word.
 - No two words are spelled alike, in their regular or irregular forms.
-- An irregular word has one form. A word is corrected just when it's said in another form than the
-  yard's, and the correction is the yard's form.
-- A word that's listed as an answer to the job in hand finishes it, and no other word moves the work
-  on.
-- A word that's marked as useful is adopted as soon as it's said, and only once. No other word is.
-- No finished job, noted word or adopted word is ever lost.
+- An irregular word has one form.
 
-These are about the language and the state of the game. Reading a typed line, and the text that's
-printed, are only tested.
+Of saying a word, at any point in any game:
+- Any of the yard's roots in any pattern is understood as that word. So is each irregular word. No
+  other letters are taken for a word, and letters that aren't understood change nothing.
+- A word earns a correction just when it's said in another form than the yard's, and the correction
+  is the yard's form.
+- A word that's listed as an answer to the job in hand finishes it, and no other word moves the work
+  on. Every job has such an answer.
+- The notebook has all that the jobs so far list as overheard, and a turn adds only that and the
+  word that was said. For each answer to the job in hand, it has other regular words that show the
+  root, the shape and any doubling.
+- A word that's marked as useful is adopted as soon as it's said, and only once. No other word is.
+
+Of a whole sitting:
+- No finished job, noted word or adopted word is ever lost, whatever is typed.
+- A line that's read as a word says it once. No other line, including `split`, changes the jobs
+  done, the notebook or the adopted words.
+- From a line of ASCII, the letters that are said or split were typed in that line, case aside.
+- Every line that's read is answered, and the opening and each reply are written out whole. The
+  program goes on until `quit`, the launch or the end of the input, unless input or output fails.
+
+The proofs stop short of the screen: what a reply says is only tested, and so is which command a
+line is read as. They take the tables of roots, patterns, irregular words, meanings and jobs as
+given, and they don't rule out a panic.
 
 ## What's only tested
-- Each job's answers can be worked out from the words overheard by then, and none is given away.
-  That a hint has such a word to point to is also checked at run time.
-- Each of the 112 words is answered with its meaning at every job, and no command hides a word.
-- In generated games, the printed text keeps each irregular form and fits 78 columns, and the ship
-  can still be launched.
-- The notebook, the hints and the picture.
+- The spelling of all 112 words, and each job's answers, against a phrasebook written by hand.
+- Each job prints all that's overheard. A learner who sees only the screen coins every answer from
+  it without hints. No answer is given away by being overheard, or spelled in a job or a scene.
+- Each word, in either form and at every job, is answered with its meaning and brings just its own
+  thing. Its correction is printed just when it's due.
+- `split` shows every regular word's root and pattern, and says that an irregular word has none.
+- In generated games, the job in hand, the word list, the grid, the adoptions, the crew's echoes and
+  the ending match a plain model. The text keeps each irregular form and fits 78 columns.
+- Every word can be typed, with capitals and punctuation, and no command hides one.
+- The hints, the nudges, the picture, and the replies to words that aren't understood.
+
+That a hint finds a word to point to is also checked at run time. Whether a meaning or a scene
+suits its word is a matter of English, and only the jobs' answers have their meanings checked.
 
 ## The code
 The language is in src/grammar.stet (patterns), src/lexicon.stet (roots and irregular words) and
 src/senses.stet (meanings). src/jobs.stet has the jobs, and src/game.stet the rules of play.
 src/session.stet turns each typed line into a reply, and only src/main.stet reads or prints.
+
+Beside each module's own tests, src/learner.tests and src/model.tests play whole games from the
+screen. src/phrasebook.tests has the hand-written spellings and answers.
