@@ -11,6 +11,23 @@ test "any punctuation around a word is ignored" {
   expect parse("split {opening}tavu{closing}") == :split(copy "tavu".bytes)
 }
 
+test "any kind of space sets a word apart" {
+  space = each("\u{a0}", "\u{202f}", "\u{3000}")  // no-break, narrow and ideographic
+  line = each("tavu{space}", "«{space}tavu{space}»", "say{space}tavu")
+  expect parse(line) == :say(copy "tavu".bytes)
+}
+
+test "an emoji around a word is ignored, with its invisible parts" {
+  line = each("tavu ❤\u{fe0f}", "tavu⛵\u{fe0f}", "tavu 👷\u{200d}♀\u{fe0f}")
+  expect parse(line) == :say(copy "tavu".bytes)
+}
+
+test "punctuation is enough to set a word apart from please, say and split" {
+  line = each("tavu,please", "Tavu...please", "Tavu—please!", "please,tavu", "say:tavu")
+  expect parse(line) == :say(copy "tavu".bytes)
+  expect parse("split(tavu)") == :split(copy "tavu".bytes)
+}
+
 test "a word can be copied from the grid with its star" {
   expect parse("tavu*") == :say(copy "tavu".bytes)
 }
