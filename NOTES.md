@@ -18,8 +18,10 @@
 - The language and the jobs are the same in every game, and a game isn't saved.
 - The game ends at the launch, at `quit` or at the end of the input. It prints no prompt, since it
   only prints whole lines.
-- A line holds one word. Case, any punctuation or symbols around a word (such as the grid's star),
-  "please" and a leading "say" are ignored.
+- A line holds one word. Case, "please" and a leading "say" are ignored. So are any spaces,
+  punctuation, symbols (such as the grid's star or an emoji) and invisible characters around a word,
+  and any of those is enough to set it apart from "please", "say" or "split".
+- What follows "say" is said to the shipwright, even if it's a command, so `say quit` doesn't quit.
 - `look`, `notebook`, `exit` and `?` stand for `job`, `words`, `quit` and `help`.
 - Every letter but a, e, i, o and u is a consonant, including y.
 - A root is understood even before it has been overheard.

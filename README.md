@@ -69,7 +69,8 @@ given, and they don't rule out a panic.
 - `split` shows every regular word's root and pattern, and says that an irregular word has none.
 - In generated games, the job in hand, the word list, the grid, the adoptions, the crew's echoes and
   the ending match a plain model. The text keeps each irregular form and fits 78 columns.
-- Every word can be typed, with capitals and punctuation, and no command hides one.
+- Every word can be typed, with capitals, and no command hides one. No space, punctuation, emoji or
+  "please" around a word changes what happens, and no letter, digit or accent is dropped from it.
 - The hints, the nudges, the picture, and the replies to words that aren't understood.
 
 That a hint finds a word to point to is also checked at run time. Whether a meaning or a scene
@@ -81,4 +82,5 @@ src/senses.stet (meanings). src/jobs.stet has the jobs, and src/game.stet the ru
 src/session.stet turns each typed line into a reply, and only src/main.stet reads or prints.
 
 Beside each module's own tests, src/learner.tests and src/model.tests play whole games from the
-screen. src/phrasebook.tests has the hand-written spellings and answers.
+screen, and src/manners.tests tries what may be typed around a word. src/phrasebook.tests has the
+hand-written spellings and answers.

@@ -1,6 +1,8 @@
 // Reads a line that the player typed.
 import unicode
 
+const keycap: Char = '\u{20e3}'
+
 pub type Command =
   | say(List<u8>)
   | split(List<u8>)
@@ -21,41 +23,51 @@ pub fn parse(line: [u8]) -> Command {
     line.lower_ascii().contains(letters)
   }
 
-  lowered = line.lower_ascii()
-  var words = List<Text>()
-  for typed in lowered.words() {
-    invariant if line.is_ascii() {
-      every kept in words { lowered.contains(kept) }
-    }
+  lowered = line.lower_ascii().utf8_lossy()
+  request = without_manners(lowered)
+  (verb, rest) = unicode.split_prefix_where(request, c => not is_padding(c))
+  word = if verb is "say" | "split" { without_manners(rest) } else { request }
+  if word.chars.any(c => c.is_space()) { return :too_many_words }
 
-    word = without_punctuation(typed)
-    prove lowered.contains(typed)
-    if word is not "" | "please" { words.push(word) }
-  }
-
-  match words {
-    [] if line.contains("?") => :help
-    [] => :nothing
-    ["words" | "notebook"] => :words
-    ["grid"] => :grid
-    ["split", word] => :split(copy word.bytes)
-    ["split" | "say"] => :help
-    ["job" | "look"] => :job
-    ["ship"] => :ship
-    ["hint"] => :hint
-    ["help"] => :help
-    ["quit" | "exit"] => :quit
-    [word] | ["say", word] => :say(copy word.bytes)
-    else => :too_many_words
+  match (verb, word) {
+    ("say" | "split", "") => :help
+    ("say", _) => :say(copy word.bytes)
+    ("split", _) => :split(copy word.bytes)
+    (_, "") => if line.contains("?") { :help } else { :nothing }
+    (_, "words" | "notebook") => :words
+    (_, "grid") => :grid
+    (_, "job" | "look") => :job
+    (_, "ship") => :ship
+    (_, "hint") => :hint
+    (_, "help") => :help
+    (_, "quit" | "exit") => :quit
+    else => :say(copy word.bytes)
   }
 }
 
-fn without_punctuation(word: [u8]) -> Text {
-  claim if word.is_ascii() { word.contains(result) }
+// Drops all the padding, and every "please", from both ends. What lies between is kept as it is.
+fn without_manners(text: Str) -> Str {
+  claim text.contains(result)
 
-  text = word.utf8_lossy()
-  unicode.trim_where(text, is_punctuation)
+  var kept = unicode.trim_where(text, is_padding)
+  while unicode.split_prefix_where(kept, c => not is_padding(c)) is ("please", rest) {
+    kept = unicode.trim_where(rest, is_padding)
+  }
+
+  while unicode.split_suffix_where(kept, c => not is_padding(c)) is (rest, "please") {
+    kept = unicode.trim_where(rest, is_padding)
+  }
+
+  kept
 }
 
-// U+FFFD stands for a byte that isn't text. It counts as a symbol, but it may have been a letter.
-fn is_punctuation(c: Char) -> Bool { c != '\u{fffd}' and unicode.is_punctuation_or_symbol(c) }
+// Padding is what may stand around a word. That takes in an emoji's invisible parts and its keycap.
+fn is_padding(c: Char) -> Bool {
+  // This stands for a byte that isn't text. It counts as a symbol, but it may have been a letter.
+  if c == '\u{fffd}' { return false }
+
+  c.is_space()
+    or unicode.is_punctuation_or_symbol(c)
+    or unicode.is_default_ignorable(c)
+    or c == keycap
+}
