@@ -46,6 +46,14 @@ test "a hint gives an irregular word that the player met by coining it early" {
   expect hint(game, :night, :answer).ends_with("the yard says tavu.")
 }
 
+test "a clue isn't another answer to the job, even one that the player coined early" {
+  var game = Game.new()
+  _ = game.say("vorrin")
+  for job in Job.all[..Int(Job.mast)] { _ = game.say(job.script().answers[0].word.yard_form()) }
+  expect hint(game, :mast, :root).contains("in mivarun (a ladder).")
+  expect hint(game, :mast, :pattern).contains("as in nammal (to feed).")
+}
+
 // Returns the words that a hint holds up as examples, in order.
 fn examples_in(hint: Str) -> List<Word> {
   hint.words().filter_map(token => lexicon.all_words().first_where(word => coinage(word) == token))
