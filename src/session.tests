@@ -1,5 +1,7 @@
+import unicode
 import ./jobs { Job }
 import ./lexicon { Irregular }
+import ./phrasebook { coinage, finishes, yard_word }
 import ./screen { unwrapped }
 import ./senses { sense }
 
@@ -118,6 +120,22 @@ fn session_at(job: Job) -> Session {
   var session = Session.new()
   for word in walkthrough[..Int(job)] { _ = session.respond(word) }
   session
+}
+
+test "whichever word was said early, the first two hints hold no word that finishes the job" {
+  early = each(lexicon.all_words())
+  var session = Session.new()
+  _ = session.respond(coinage(early))
+  for job in Job.all[session.game.jobs_done..] {
+    expect session.game.job() == job
+    text = "{session.reply("hint")} {session.reply("hint")}".lower_ascii()
+    clues = unicode.split_where(text, c => not unicode.is_letter(c))
+    for answer in lexicon.all_words().filter(word => finishes(job, word)) {
+      expect not clues.has(coinage(answer)) and not clues.has(yard_word(answer))
+    }
+
+    _ = session.respond(walkthrough[Int(job)])
+  }
 }
 
 fn fits_the_screen(reply: Str) -> Bool { reply.lines().all(row => row.size <= 78) }
