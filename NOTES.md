@@ -30,5 +30,6 @@
   are heard using one word that was adopted earlier, oldest first, and each word only once.
 - A word that's neither in daily use nor useful is understood and noted, but not adopted.
 - `split` works on any well-formed word, and doesn't count as saying it.
-- Hints cost nothing. For an irregular word, the last hint gives the regular form, and adds the
+- Hints cost nothing. The first two never hold a word that finishes the job, even one that the
+  player has said before. For an irregular word, the last hint gives the regular form, and adds the
   yard's form only if the player has met it.

@@ -44,8 +44,8 @@ Of saying a word, at any point in any game:
 - A word that's listed as an answer to the job in hand finishes it, and no other word moves the work
   on. Every job has such an answer.
 - The notebook has all that the jobs so far list as overheard, and a turn adds only that and the
-  word that was said. For each answer to the job in hand, it has other regular words that show the
-  root, the shape and any doubling.
+  word that was said. For each answer to the job in hand, it has regular words that show the root,
+  the shape and any doubling, and that aren't answers themselves.
 - A word that's marked as useful is adopted as soon as it's said, and only once. No other word is.
 
 Of a whole sitting:

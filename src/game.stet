@@ -130,29 +130,29 @@ pub proof fn the_work_can_always_go_on(game: Game, job: Job) {
     and game.after_saying(answer.word.regular_form()).jobs_done == game.jobs_done + 1
 }
 
-// A clue is a regular word in the notebook, other than the answer itself.
-spec fn Game.has_clue(self, clue: Word, wanted: Word) -> Bool {
-  @notebook.has(clue) and clue != wanted and clue.irregular() is none
+// A clue is a regular word in the notebook, other than an answer to the job.
+spec fn Game.has_clue(self, clue: Word, job: Job) -> Bool {
+  @notebook.has(clue) and not job.accepts(clue) and clue.irregular() is none
 }
 
 // However the game has gone, the notebook shows each answer's root, its shape and any doubling.
 pub proof fn every_answer_has_its_clues(game: Game, job: Job, wanted: Word) {
   require game.job() == job, job.accepts(wanted)
 
-  claim any clue: Word { game.has_clue(clue, wanted) and clue.idea == wanted.idea }
-  claim any idea: Idea { game.has_clue(plain(idea, wanted.pattern.shape), wanted) }
+  claim any clue: Word { game.has_clue(clue, job) and clue.idea == wanted.idea }
+  claim any idea: Idea { game.has_clue(plain(idea, wanted.pattern.shape), job) }
   claim if wanted.pattern.is_causing {
-    any clue: Word { game.has_clue(clue, wanted) and clue.pattern.is_causing }
+    any clue: Word { game.has_clue(clue, job) and clue.pattern.is_causing }
   }
 
   // Each shape is first overheard on the root for striking, and doubling in the word for feeding.
-  prove game.has_clue(plain(:strike, wanted.pattern.shape), wanted)
-  prove if wanted.pattern.is_causing { game.has_clue(causing(:eat, :action), wanted) }
+  prove game.has_clue(plain(:strike, wanted.pattern.shape), job)
+  prove if wanted.pattern.is_causing { game.has_clue(causing(:eat, :action), job) }
 
   // Each job's root is overheard at that job, except that the rudder goes back to the forge.
   spec heard = if job == :rudder { Job.nails } else { job }
   prove heard.overheard_words().first_where(clue => clue.idea == wanted.idea) is some(clue)
-      and game.has_clue(clue, wanted) by {
+      and game.has_clue(clue, job) by {
     cases job
   }
 }

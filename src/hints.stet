@@ -34,18 +34,18 @@ pub fn hint(game: Game, job: Job, level: Level) -> Text {
   wanted = job.script().answers[0].word
   match level {
     :root => "The three consonants that you need are in "
-      + "{glossed(clue(game, wanted, word => word.idea == wanted.idea))}. Ask again for more."
-    :pattern => "{pattern_hint(game, wanted)} Ask again for the answer."
+      + "{glossed(clue(game, job, word => word.idea == wanted.idea))}. Ask again for more."
+    :pattern => "{pattern_hint(game, job, wanted)} Ask again for the answer."
     :answer => answer_hint(game, wanted)
   }
 }
 
-fn pattern_hint(game: Game, wanted: Word) -> Text {
-  model = clue(game, wanted, word => word == lexicon.plain(word.idea, wanted.pattern.shape))
+fn pattern_hint(game: Game, job: Job, wanted: Word) -> Text {
+  model = clue(game, job, word => word == lexicon.plain(word.idea, wanted.pattern.shape))
   shape = "Weave them as in {glossed(model)}, whose root is {model.idea.root().dashed()}"
   if not wanted.pattern.is_causing { return "{shape}." }
 
-  doubled = clue(game, wanted, word => word.pattern.is_causing)
+  doubled = clue(game, job, word => word.pattern.is_causing)
   "{shape}. To make it happen, double the middle consonant, as in {glossed(doubled)}."
 }
 
@@ -60,10 +60,10 @@ fn answer_hint(game: Game, wanted: Word) -> Text {
   }
 }
 
-// Returns the first regular word in the notebook that fits, other than the answer itself.
-fn clue(game: Game, wanted: Word, fits: fn(Word) -> Bool) -> Word {
+// Returns the first regular word in the notebook that fits, and doesn't finish the job.
+fn clue(game: Game, job: Job, fits: fn(Word) -> Bool) -> Word {
   game.notebook.keys()
-      .first_where(word => word != wanted and word.irregular() is none and fits(word))
+      .first_where(word => not job.accepts(word) and word.irregular() is none and fits(word))
     else panic("each job's root and pattern are overheard before it's asked for")
 }
 
