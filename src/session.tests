@@ -76,6 +76,14 @@ test "a word that was adopted earlier comes back, even after the job that it fin
   expect session.reply("numela").contains("Later, a stranger asks the way to the numela")
 }
 
+test "she doesn't say that the yard has no word for a mess hall after adopting one" {
+  var session = session_at(:timber)
+  expect session.reply("numela").contains("She chalks numela on the yard wall.")
+  reply = session.reply("torib")
+  expect reply.contains("asks the way to the numela") and reply.contains("3 of 13: Lunch")
+  expect not reply.contains("never had")
+}
+
 test "a word that has only just been adopted waits for the next job" {
   var session = session_at(:lunch)
   expect not session.reply("numela").contains("Later,")
