@@ -55,6 +55,9 @@ fn Model.expect_news(self, reply: Str, news: News) {
     expect not text.contains("She chalks")
   }
 
+  // Any word may have been adopted by now, so only its adoption can say that the yard lacked it.
+  lacks = ["never had", "a word for", "no word for", "a name for", "no name for"]
+  expect lacks.any(phrase => text.lower_ascii().contains(phrase)) == news.is_adopted
   expect text.contains("Nobody has ever called it that") == news.is_curiosity
   echoes = paragraphs(reply).filter(paragraph => paragraph.starts_with("Later,"))
   if news.echo is some(word) {
