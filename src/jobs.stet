@@ -17,6 +17,7 @@ pub type Job =
   | launch
 
 // The prose never spells a word of the language. Each is a Word, so that the lexicon spells it.
+// Nor does it say that the yard lacks a word, since the player may have coined that one already.
 pub data Overheard { word: Word, occasion: Str }
 pub data Answer { word: Word, outcome: Str }
 pub data Script { setting: Str, overheard: List<Overheard>, request: Str, answers: List<Answer> }
@@ -75,7 +76,7 @@ pub fn Job.script(self) -> Script {
         heard(plain(:cut, :place), "It's where the sawyers spend their days."),
         heard(plain(:eat, :action), "Someone says it with his mouth full."),
       ],
-      request: "They need somewhere else to do that. We've never had such a place, or a word for one.",
+      request: "They need somewhere else to do that. Ask me for a place that's meant for it.",
       answers: [
         answer(
           plain(:eat, :place),
