@@ -55,10 +55,11 @@ Of a whole sitting:
 - From a line of ASCII, the letters that are said or split were typed in that line, case aside.
 - Every line that's read is answered, and the opening and each reply are written out whole. The
   program goes on until `quit`, the launch or the end of the input, unless input or output fails.
+- Nothing that's typed makes the program panic, short of using up the memory.
 
 The proofs stop short of the screen: what a reply says is only tested, and so is which command a
 line is read as. They take the tables of roots, patterns, irregular words, meanings and jobs as
-given, and they don't rule out a panic.
+given.
 
 ## What's only tested
 - The spelling of all 112 words, and each job's answers, against a phrasebook written by hand.
@@ -73,8 +74,8 @@ given, and they don't rule out a panic.
   "please" around a word changes what happens, and no letter, digit or accent is dropped from it.
 - The hints, the nudges, the picture, and the replies to words that aren't understood.
 
-That a hint finds a word to point to is also checked at run time. Whether a meaning or a scene
-suits its word is a matter of English, and only the jobs' answers have their meanings checked.
+Whether a meaning or a scene suits its word is a matter of English, and only the jobs' answers have
+their meanings checked.
 
 ## The code
 The language is in src/grammar.stet (patterns), src/lexicon.stet (roots and irregular words) and

@@ -1,5 +1,5 @@
 // Help with the job in hand: a nudge after a near miss, and hints on request.
-import ./game { Game }
+import ./game { Game, every_answer_has_its_clues }
 import ./jobs { Job }
 import ./lexicon { Word }
 import ./senses { sense }
@@ -31,7 +31,10 @@ pub table Level.next(self) -> Level {
 }
 
 pub fn hint(game: Game, job: Job, level: Level) -> Text {
+  proved require game.job() == job
+
   wanted = job.script().answers[0].word
+  proof every_answer_has_its_clues(game, job, wanted)
   match level {
     :root => "The three consonants that you need are in "
       + "{glossed(clue(game, job, word => word.idea == wanted.idea))}. Ask again for more."
@@ -40,7 +43,8 @@ pub fn hint(game: Game, job: Job, level: Level) -> Text {
   }
 }
 
-fn pattern_hint(game: Game, job: Job, wanted: Word) -> Text {
+// It's inline so that the proof in `hint`, that the clues are there, reaches it.
+inline fn pattern_hint(game: Game, job: Job, wanted: Word) -> Text {
   model = clue(game, job, word => word == lexicon.plain(word.idea, wanted.pattern.shape))
   shape = "Weave them as in {glossed(model)}, whose root is {model.idea.root().dashed()}"
   if not wanted.pattern.is_causing { return "{shape}." }

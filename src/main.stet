@@ -1,4 +1,6 @@
 // Three Letters Build a Ship: a game of coining words, played a line at a time.
+must not panic
+
 import io
 import ./session { Session }
 

@@ -99,4 +99,7 @@ fn puzzle_over_letters(edit page: Page, letters: [u8]) {
   }
 }
 
-pub fn capitalized(text: Str) -> Text { text.first_bytes(1).upper_ascii() + text[1..] }
+pub fn capitalized(text: Str) -> Text {
+  initial = text.first_bytes(1)
+  initial.upper_ascii() + text[initial.size..]
+}
