@@ -74,8 +74,8 @@ given.
   "please" around a word changes what happens, and no letter, digit or accent is dropped from it.
 - The hints, the nudges, the picture, and the replies to words that aren't understood.
 
-Whether a meaning or a scene suits its word is a matter of English, and only the jobs' answers have
-their meanings checked.
+Whether a meaning or a scene suits its word is a matter of English. The tests only check the meanings
+of the jobs' answers and overheard words, and the history of each irregular word.
 
 ## The code
 The language is in src/grammar.stet (patterns), src/lexicon.stet (roots and irregular words) and

@@ -70,6 +70,23 @@ pub fn answers_to(job: Job) -> List<(Str, Str)> {
   }
 }
 
+// Returns the words that are overheard at a job, and what the player is told that they mean.
+table overheard_at(job: Job) -> Str {
+  :keel   => "dabak: to strike; midabuk: a mallet; kadar: to cut"
+  :timber => "dobik: a hammerer; kodir: a sawyer; tarab: to carry"
+  :lunch  => "dubeka: an anvil; kudera: a sawpit; namal: to eat"
+  :ribs   => "nammal: to feed; ragaz: to burn; raggaz: to kindle; galav: to bend, as a reed does"
+  :planks => "rogiz: a fire; roggiz: a stoker; hosik: the washing"
+  :nails  => "rugeza: a hearth; mikaddur: a whetstone; bruna: a cook"
+  :mast   => "mivarun: a ladder; vorin: the tide"
+  :sail   => "mizaluf: a needle; zulefa: a sail loft"
+  :night  => "tovil: a lookout; tuvela: a watchtower"
+  :rest   => "soniz: the cat"
+  :rudder => "marak: to know; usta: the shipwright"
+  :haul   => "yodil: a singer; yudela: a tavern; pullema: a slipway"
+  :launch => "mipalum: a cork float; pulema: the harbor"
+}
+
 pub fn finishes(job: Job, word: Word) -> Bool {
   answers_to(job).any(((answer, _)) => answer == coinage(word))
 }
@@ -88,4 +105,11 @@ test "each job has the phrasebook's answers, with their meanings" {
     .map(answer => { "{coinage(answer.word)}: {senses.sense(answer.word).gloss}" })
 
   expect listed == answers_to(job).map(((answer, meaning)) => "{answer}: {meaning}")
+}
+
+// The player works out the patterns from these meanings, so a mix-up would teach a wrong rule.
+test "each job overhears the phrasebook's words, with their meanings" {
+  job = each(Job.all)
+  listed = job.overheard_words().map(word => "{yard_word(word)}: {senses.sense(word).gloss}")
+  expect listed.join("; ") == overheard_at(job)
 }

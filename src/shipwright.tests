@@ -68,3 +68,15 @@ test "a strange root's pattern is understood, and nothing is brought" {
     == "\"That's well built,\" says the shipwright. \"It's {meaning} b-t-z. "
       + "But b-t-z isn't a root that we have in this yard, so I can't fetch it.\""
 }
+
+test "each correction tells its own word's history" {
+  (said, history) = each(
+    ("ruggeza", "we say smidja. The first smith came from over the sea"),
+    ("mitavvul", "we say tavu. It was regular once"),
+    ("nommil", "we say bruna. Our first cook was called that"),
+    ("polim", "we say nau. That word is older than the patterns"),
+    ("morik", "we say usta. It's a title."),
+  )
+  var session = Session.new()
+  expect unwrapped(session.respond(said)).contains(history)
+}
