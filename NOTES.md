@@ -5,6 +5,11 @@
   shipwright understands the pattern, says that she doesn't know the root, and brings nothing.
 - Does the regular form of an irregular word get the job done? For now it does, since a well-formed
   coinage is always understood. She brings the thing, and corrects the word.
+- Is a word with a hyphen inside it, such as `mi-kadur`, well formed? For now nothing inside a word is
+  dropped, so she hears the root, says that it's in no pattern that she knows, and brings nothing.
+- Should an adopted word have another scene when it's said again? For now each word has one, so she
+  makes the towel afresh each time, and "until now they've used the cat". It's only adopted once.
+- Should `quit` ask first, since a game isn't saved? For now it ends the game at once, even as `quit?`.
 
 ## Rules that must always hold
 1. I can take any regular word that the yard uses apart, and get the root and pattern that made it.
