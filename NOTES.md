@@ -1,38 +1,61 @@
 # Notes
 
 ## Open questions
-- Is a word well formed if its pattern is right but the yard has no such root? For now the
-  shipwright understands the pattern, says that she doesn't know the root, and brings nothing.
-- Does the regular form of an irregular word get the job done? For now it does, since a well-formed
-  coinage is always understood. She brings the thing, and corrects the word.
-- Is a word with a hyphen inside it, such as `mi-kadur`, well formed? For now nothing inside a word is
-  dropped, so she hears the root, says that it's in no pattern that she knows, and brings nothing.
-- Should an adopted word have another scene when it's said again? For now each word has one, so she
-  makes the towel afresh each time, and "until now they've used the cat". It's only adopted once.
-- Should `quit` ask first, since a game isn't saved? For now it ends the game at once, even as `quit?`.
+- Should yard 1 be held to the list of rude words? Its `hassak` (to dry something) and `mihassuk`
+  (a mop) contain "ass", which is on the list. For now they stay, since yard 1 has to keep its
+  language. No other yard has such a word.
 
 ## Rules that must always hold
+They hold in all 999 yards.
 1. I can take any regular word that the yard uses apart, and get the root and pattern that made it.
 2. If I put one of the yard's roots into a pattern, I'm understood, even if nobody has said it before.
 3. An irregular word has the same form from the start of the game to the end.
 4. No word means two things, so I'm never brought something that I didn't ask for.
-5. I can work out every job from the words that I've overheard, so the ship can always be launched.
+5. Seeing only the screen, and without hints, I can work out every job from the words that I've
+   overheard, so the ship can always be launched.
 6. Trying a word never costs me anything: no finished job, noted word or adopted word is lost.
+7. A yard's number always gives the same language, on any machine and whatever I type.
 
 ## Other rules
-- The language and the jobs are the same in every game, and a game isn't saved.
-- The game ends at the launch, at `quit` or at the end of the input. It prints no prompt, since it
-  only prints whole lines.
+### Yards
+- All yards share the jobs, meanings and scenes, and which meanings are overheard, adopted and
+  irregular. All that the game says uses the yard's own words, and describes its own mark of causing.
+- No two yards have the same language. A yard shares no word with yard 1 or with the yard before.
+- A root has three different consonants, and any two of a yard's roots differ in at least two places.
+- Action, doer, tool and place each have their own pair of vowels, and some have a prefix or an ending.
+- A yard marks causing in one way: a doubled middle consonant, a syllable before the whole word, or
+  one after it. Yards 2, 3 and 4 show all three.
+- From yard 2 on, no consonant of a prefix, an ending or a causing syllable is in a root, or in another
+  of them. The place has no prefix or ending on the side where the causing syllable goes, since the
+  planks ask for a causing place before any has been overheard.
+- An irregular word fits none of the yard's patterns. The lantern's is its regular form with letters
+  dropped.
+- A word has at most ten letters from a to z, and never three consonants or three vowels in a row.
+  None is a command, "say", "please" or any other English word that the game prints.
+- From yard 2 on, no word contains anything on a short fixed list of slurs and obscenities, and no
+  root spells the consonants of one of the worst.
+
+### Play
+- A game isn't saved. It ends at the launch, at `quit` or at the end of the input. `quit` doesn't ask
+  first, even as `quit?`. It prints no prompt, since it only prints whole lines.
 - A line holds one word. Case, "please" and a leading "say" are ignored. So are any spaces,
   punctuation, symbols (such as the grid's star or an emoji) and invisible characters around a word,
   and any of those is enough to set it apart from "please", "say" or "split".
+- Nothing inside a word is dropped, so `mi-kadur` is in no pattern, and brings nothing.
 - What follows "say" is said to the shipwright, even if it's a command, so `say quit` doesn't quit.
 - `look`, `notebook`, `exit` and `?` stand for `job`, `words`, `quit` and `help`.
 - Every letter but a, e, i, o and u is a consonant, including y.
 - A root is understood even before it has been overheard.
+- Another yard's word is only letters, judged by this yard's roots and patterns.
+- If a pattern is right but the yard has no such root, she understands the pattern, says that she
+  doesn't know the root, and brings nothing.
+- Letters in no pattern are told their root if their consonants are that root's, apart from any that
+  the yard's prefixes put in front or its endings put behind. If two roots fit, she names neither.
+- The regular form of an irregular word gets the job done. She brings the thing, and corrects the word.
 - Some jobs have several answers. A later job's answer, said early, has to be said again in its turn.
 - A useful word is adopted whether or not a job asked for it. After each job but the last, the crew
   are heard using one word that was adopted earlier, oldest first, and each word only once.
+- Each word has one scene, which is told again when an adopted word is repeated.
 - A word that's neither in daily use nor useful is understood and noted, but not adopted.
 - `split` works on any well-formed word, and doesn't count as saying it.
 - Hints cost nothing. The first two never hold a word that finishes the job, even one that the
