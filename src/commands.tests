@@ -53,13 +53,13 @@ test "other lines" {
 
 test "no command hides a word of the language" {
   word = each(lexicon.all_words())
-  letters = each(word.regular_form(), word.yard_form())
+  letters = each(lexicon.original.regular_form(word), lexicon.original.yard_form(word))
   expect parse(letters) == :say(letters)
 }
 
 test "every word can be said or split, in capitals and with good manners" {
   word = each(lexicon.all_words())
-  for letters in [word.regular_form(), word.yard_form()] {
+  for letters in [lexicon.original.regular_form(word), lexicon.original.yard_form(word)] {
     shouted = letters.upper_ascii().utf8_lossy()
     expect parse("Please say '{shouted}', please!") == :say(letters)
     expect parse("Split {shouted}.") == :split(letters)

@@ -1,9 +1,10 @@
 // The state of a game, and what saying a word does to it. There's no prose here.
 import ./jobs { Job }
-import ./lexicon { Idea, Irregular, Word, causing, plain }
+import ./lexicon { Idea, Irregular, Language, Word, causing, plain }
 import ./senses { sense }
 
 pub type Game {
+  pub readonly language: Language,
   pub readonly jobs_done: Size = 0,
   pub readonly notebook: Set<Word> = Set(),  // every word that the player has overheard or said
   pub readonly adopted: List<Word> = [],  // the player's inventions that the yard took up, in order
@@ -22,6 +23,9 @@ pub type Game {
   // No finished job, noted word or adopted word is ever lost.
   claim every method { nothing_is_lost(old self, self) }
 
+  // Nothing that's said changes the language, so an irregular word keeps its form.
+  claim every method { identical(@language, old @language) }
+
 pub spec fn nothing_is_lost(was: Game, now: Game) -> Bool {
   now.jobs_done >= was.jobs_done
     and now.notebook.has_all(was.notebook)
@@ -30,10 +34,11 @@ pub spec fn nothing_is_lost(was: Game, now: Game) -> Bool {
 
 pub fn is_useful(word: Word) -> Bool { sense(word).standing == :useful }
 
-pub fn Game.new() -> Game {
+pub fn Game.new(take language: Language) -> Game {
+  claim identical(result.language, old language)
   claim result.jobs_done == 0 and result.adopted.is_empty()
 
-  Game { notebook: Set.of(Job.all[0].overheard_words()) }
+  Game { language, notebook: Set.of(Job.all[0].overheard_words()) }
 }
 
 // Returns the job in hand, or none once the ship is launched.
@@ -51,23 +56,24 @@ pub data Turn {
 pub fn Game.say(edit self, letters: [u8]) -> Turn? {
   // Whatever has happened so far, a word is understood as what it was built to mean.
   claim every word: Word {
-    if letters == word.regular_form() or letters == word.yard_form() {
+    if letters == @language.regular_form(word) or letters == @language.yard_form(word) {
       result is some(turn) and turn.word == word
     }
   }
 
   // No other letters are taken for a word, and letters that she can't follow change nothing.
   claim match result {
-    some(turn) => letters == turn.word.regular_form() or letters == turn.word.yard_form()
+    some(turn) =>
+      letters == @language.regular_form(turn.word) or letters == @language.yard_form(turn.word)
     none => identical(self, old self)
   }
 
   // She corrects a word just when it isn't the yard's form, and corrects it to that form.
   claim if result is some(turn) {
     match turn.correction {
-      some(irregular) =>
-        irregular.form.bytes == turn.word.yard_form() and letters != turn.word.yard_form()
-      none => letters == turn.word.yard_form()
+      some(irregular) => @language.irregular_form(irregular).bytes == @language.yard_form(turn.word)
+        and letters != @language.yard_form(turn.word)
+      none => letters == @language.yard_form(turn.word)
     }
   }
 
@@ -98,7 +104,7 @@ pub fn Game.say(edit self, letters: [u8]) -> Turn? {
       and @adopted == if turn.is_newly_adopted { old @adopted + [turn.word] } else { old @adopted }
   }
 
-  reading = lexicon.recognize(letters)
+  reading = @language.recognize(letters)
   word = try reading.word()
   correction = if reading is :regular(_) { word.irregular() } else { none }
   finished: Job? = if @job() is some(job) and job.accepts(word) { job } else { none }
@@ -127,7 +133,7 @@ pub proof fn the_work_can_always_go_on(game: Game, job: Job) {
   require game.job() == job
 
   claim job.script().answers.first() is some(answer)
-    and game.after_saying(answer.word.regular_form()).jobs_done == game.jobs_done + 1
+    and game.after_saying(game.language.regular_form(answer.word)).jobs_done == game.jobs_done + 1
 }
 
 // A clue is a regular word in the notebook, other than an answer to the job.
@@ -135,7 +141,7 @@ spec fn Game.has_clue(self, clue: Word, job: Job) -> Bool {
   @notebook.has(clue) and not job.accepts(clue) and clue.irregular() is none
 }
 
-// However the game has gone, the notebook shows each answer's root, its shape and any doubling.
+// However the game has gone, the notebook shows each answer's root, its shape and any causing.
 pub proof fn every_answer_has_its_clues(game: Game, job: Job, wanted: Word) {
   require game.job() == job, job.accepts(wanted)
 
@@ -145,7 +151,7 @@ pub proof fn every_answer_has_its_clues(game: Game, job: Job, wanted: Word) {
     any clue: Word { game.has_clue(clue, job) and clue.pattern.is_causing }
   }
 
-  // Each shape is first overheard on the root for striking, and doubling in the word for feeding.
+  // Each shape is first overheard on the root for striking, and causing in the word for feeding.
   prove game.has_clue(plain(:strike, wanted.pattern.shape), job)
   prove if wanted.pattern.is_causing { game.has_clue(causing(:eat, :action), job) }
 

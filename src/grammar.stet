@@ -6,17 +6,14 @@ pub type Consonant = u8 where 'a' <= it <= 'z' and not is_vowel(it)
 
 pub data Root { first: Consonant, middle: Consonant, last: Consonant }
 
+pub fn Root.letters(self) -> [u8; 3] { [@first, @middle, @last] }
+
 // Returns the root as a grammar book prints it, such as "k-d-r".
 pub fn Root.dashed(self) -> Text { "{Char(@first)}-{Char(@middle)}-{Char(@last)}" }
 
-pub table Shape | prefix: Str | first_vowel: u8 | second_vowel: u8 | suffix: Str {
-  action        | ""          | 'a'             | 'a'              | ""
-  doer          | ""          | 'o'             | 'i'              | ""
-  tool          | "mi"        | 'a'             | 'u'              | ""
-  place         | ""          | 'u'             | 'e'              | "a"
-}
+pub type Shape = action | doer | tool | place
 
-// Causing doubles the middle consonant, so it combines with every shape.
+// Causing combines with every shape.
 pub data Pattern { shape: Shape, is_causing: Bool }
 
 pub const patterns: List<Pattern> =
@@ -26,34 +23,59 @@ pub fn Pattern.name(self) -> Text {
   if @is_causing { "causing {@shape.name}" } else { @shape.name }
 }
 
-// Returns the pattern with a digit in place of each consonant, such as "mi1a2u3".
-pub fn Pattern.template(self) -> Text { @fill('1', '2', '3').utf8_lossy() }
+pub data Parts { root: Root, pattern: Pattern }
 
-fn Pattern.fill(self, first: u8, middle: u8, last: u8) -> List<u8> {
-  var letters = copy @shape.prefix.bytes
-  letters.extend([first, @shape.first_vowel, middle])
-  if @is_causing { letters.push(middle) }
-  letters.extend([@shape.second_vowel, last])
-  letters.extend(@shape.suffix)
+// What a shape weaves around a root.
+pub data Frame { prefix: Text = "", first_vowel: u8, second_vowel: u8, suffix: Text = "" }
+
+// One yard's patterns. The frames are in the order of the shapes.
+pub data Grammar { frames: [Frame; 4] }
+
+pub fn Grammar.frame(self, shape: Shape) -> read Frame { @frames[Int(shape)] }
+
+// Returns the pattern with a digit in place of each consonant, such as "mi1a2u3".
+pub fn Grammar.template(self, pattern: Pattern) -> List<u8> { @fill(pattern, '1', '2', '3') }
+
+pub fn Grammar.weave(self, parts: Parts) -> List<u8> {
+  @fill(parts.pattern, parts.root.first, parts.root.middle, parts.root.last)
+}
+
+fn Grammar.fill(self, pattern: Pattern, first: u8, middle: u8, last: u8) -> List<u8> {
+  frame = @frame(pattern.shape)
+  var letters = copy frame.prefix.bytes
+  letters.extend([first, frame.first_vowel, middle])
+  if pattern.is_causing { letters.push(middle) }
+  letters.extend([frame.second_vowel, last])
+  letters.extend(frame.suffix)
   letters
 }
 
-pub data Parts { root: Root, pattern: Pattern }
+// Whether the vowels, and where they stand, are enough to tell every pattern from the others.
+pub fn Grammar.is_clear(self) -> Bool {
+  patterns.all(a => {
+    patterns.all(b => a == b or outline(@template(a)) != outline(@template(b)))
+  })
+}
 
-pub fn weave(parts: Parts) -> List<u8> {
-  parts.pattern.fill(parts.root.first, parts.root.middle, parts.root.last)
+fn outline(letters: [u8]) -> List<u8> {
+  letters.map(letter => if is_vowel(letter) { letter } else { '.' })
 }
 
 // Returns the root and pattern that make these letters, or none if no root and pattern do.
-pub fn take_apart(letters: [u8]) -> Parts? {
-  claim if result is some(parts) { weave(parts) == letters }
+pub fn Grammar.take_apart(self, letters: [u8]) -> Parts? {
+  claim if result is some(parts) { @weave(parts) == letters }
 
-  fit(letters, :action) else fit(letters, :doer) else fit(letters, :tool) else fit(letters, :place)
+  for pattern in patterns {
+    if @fit(letters, pattern) is some(parts) { return parts }
+  }
+
+  none
 }
 
-fn fit(letters: [u8], shape: Shape) -> Parts? {
-  start = shape.prefix.size
-  end = letters.size - shape.suffix.size
+fn Grammar.fit(self, letters: [u8], pattern: Pattern) -> Parts? {
+  frame = @frame(pattern.shape)
+  start = frame.prefix.size
+  end = letters.size - frame.suffix.size
   if end - start is not 5 | 6 { return none }
 
   root = Root {
@@ -62,11 +84,13 @@ fn fit(letters: [u8], shape: Shape) -> Parts? {
     last: try Consonant.of(letters[end - 1]),
   }
 
-  parts = Parts { root, pattern: Pattern { shape, is_causing: end - start == 6 } }
-  if weave(parts) == letters { parts } else { none }
+  parts = Parts { root, pattern }
+  if @weave(parts) == letters { parts } else { none }
 }
 
 // This covers any three consonants, and not only the roots that the yard has.
-pub proof fn every_regular_word_comes_apart(parts: Parts) {
-  claim take_apart(weave(parts)) == parts
+pub proof fn every_regular_word_comes_apart(grammar: Grammar, parts: Parts) {
+  require grammar.is_clear()
+
+  claim grammar.take_apart(grammar.weave(parts)) == parts
 }

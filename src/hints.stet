@@ -37,7 +37,7 @@ pub fn hint(game: Game, job: Job, level: Level) -> Text {
   proof every_answer_has_its_clues(game, job, wanted)
   match level {
     :root => "The three consonants that you need are in "
-      + "{glossed(clue(game, job, word => word.idea == wanted.idea))}. Ask again for more."
+      + "{glossed(game, clue(game, job, word => word.idea == wanted.idea))}. Ask again for more."
     :pattern => "{pattern_hint(game, job, wanted)} Ask again for the answer."
     :answer => answer_hint(game, wanted)
   }
@@ -46,19 +46,22 @@ pub fn hint(game: Game, job: Job, level: Level) -> Text {
 // It's inline so that the proof in `hint`, that the clues are there, reaches it.
 inline fn pattern_hint(game: Game, job: Job, wanted: Word) -> Text {
   model = clue(game, job, word => word == lexicon.plain(word.idea, wanted.pattern.shape))
-  shape = "Weave them as in {glossed(model)}, whose root is {model.idea.root().dashed()}"
+  root = game.language.root(model.idea)
+  shape = "Weave them as in {glossed(game, model)}, whose root is {root.dashed()}"
   if not wanted.pattern.is_causing { return "{shape}." }
 
   doubled = clue(game, job, word => word.pattern.is_causing)
-  "{shape}. To make it happen, double the middle consonant, as in {glossed(doubled)}."
+  "{shape}. To make it happen, double the middle consonant, as in {glossed(game, doubled)}."
 }
 
 // An irregular word is left for the shipwright to reveal, unless she already has.
 fn answer_hint(game: Game, wanted: Word) -> Text {
-  regular = "Put {wanted.idea.root().dashed()} into {wanted.pattern.template()}, and you get "
-    + wanted.regular_form().utf8_lossy()
+  language = game.language
+  template = language.grammar.template(wanted.pattern).utf8_lossy()
+  regular = "Put {language.root(wanted.idea).dashed()} into {template}, and you get "
+    + language.regular_form(wanted).utf8_lossy()
   if wanted.irregular() is not none and game.notebook.has(wanted) {
-    "{regular}. But you've been told that the yard says {wanted}."
+    "{regular}. But you've been told that the yard says {language.spell(wanted)}."
   } else {
     "{regular}."
   }
@@ -71,4 +74,4 @@ fn clue(game: Game, job: Job, fits: fn(Word) -> Bool) -> Word {
     else panic("each job's root and pattern are overheard before it's asked for")
 }
 
-fn glossed(word: Word) -> Text { "{word} ({sense(word).gloss})" }
+fn glossed(game: Game, word: Word) -> Text { "{game.language.spell(word)} ({sense(word).gloss})" }

@@ -2,8 +2,11 @@ import ./lexicon { causing, plain }
 import ./phrasebook { coinage, finishes, root_of }
 
 fn game_at(job: Job) -> Game {
-  var game = Game.new()
-  for earlier in Job.all[..Int(job)] { _ = game.say(earlier.script().answers[0].word.yard_form()) }
+  var game = Game.new(lexicon.original)
+  for earlier in Job.all[..Int(job)] {
+    _ = game.say(lexicon.original.yard_form(earlier.script().answers[0].word))
+  }
+
   game
 }
 
@@ -40,16 +43,22 @@ test "a hint only gives an irregular word that the player has met" {
 test "a hint gives an irregular word that the player met by coining it early" {
   expect hint(game_at(:night), :night, :answer).ends_with("you get mitavvul.")
 
-  var game = Game.new()
+  var game = Game.new(lexicon.original)
   _ = game.say("mitavvul")
-  for job in Job.all[..Int(Job.night)] { _ = game.say(job.script().answers[0].word.yard_form()) }
+  for job in Job.all[..Int(Job.night)] {
+    _ = game.say(lexicon.original.yard_form(job.script().answers[0].word))
+  }
+
   expect hint(game, :night, :answer).ends_with("the yard says tavu.")
 }
 
 test "a clue isn't another answer to the job, even one that the player coined early" {
-  var game = Game.new()
+  var game = Game.new(lexicon.original)
   _ = game.say("vorrin")
-  for job in Job.all[..Int(Job.mast)] { _ = game.say(job.script().answers[0].word.yard_form()) }
+  for job in Job.all[..Int(Job.mast)] {
+    _ = game.say(lexicon.original.yard_form(job.script().answers[0].word))
+  }
+
   expect hint(game, :mast, :root).contains("in mivarun (a ladder).")
   expect hint(game, :mast, :pattern).contains("as in nammal (to feed).")
 }

@@ -45,5 +45,5 @@ test "the jobs and the scenes never spell a word of the language" {
 
   text = prose.join(" ").lower_ascii()
   tokens = unicode.split_where(text, c => not unicode.is_letter(c))
-  expect tokens.filter(token => lexicon.recognize(token).word() is not none) == []
+  expect tokens.filter(token => lexicon.original.recognize(token).word() is not none) == []
 }

@@ -78,7 +78,7 @@ test "a job shows all that's overheard, when it begins and when it's asked for a
     script = job.script()
     expected = script.overheard.map(heard => {
       remark = if heard.word.irregular() is none { "" } else { " (The word is irregular.)" }
-      "{heard.word} {sense(heard.word).gloss}. {heard.occasion}{remark}"
+      "{lexicon.original.spell(heard.word)} {sense(heard.word).gloss}. {heard.occasion}{remark}"
     })
 
     for shown in [reply, session.respond("job")] {
@@ -87,6 +87,6 @@ test "a job shows all that's overheard, when it begins and when it's asked for a
       expect unwrapped(shown).contains(script.request)
     }
 
-    reply = session.respond(script.answers[0].word.yard_form())
+    reply = session.respond(lexicon.original.yard_form(script.answers[0].word))
   }
 }

@@ -1,17 +1,17 @@
 // The player's ways of studying the language: a list, a grid, and one word taken apart.
 import ./game { Game }
-import ./grammar { Parts, Pattern, Shape }
-import ./lexicon { Idea, Word }
+import ./grammar { Grammar, Parts, Pattern, Shape }
+import ./lexicon { Idea, Language, Word }
 import ./page { Page }
 import ./senses { literal_meaning, sense, verb_for }
 
 pub fn show_words(edit page: Page, game: Game) {
   for idea in ideas_met(game) {
-    page.paragraph("{idea.root().dashed()}: {verb_for(idea).gerund}")
+    page.paragraph("{game.language.root(idea).dashed()}: {verb_for(idea).gerund}")
     for pattern in grammar.patterns {
       word = Word { idea, pattern }
       if not game.notebook.has(word) { continue }
-      page.entry("{word}", "{sense(word).gloss}{remark_on(game, word)}")
+      page.entry(game.language.spell(word), "{sense(word).gloss}{remark_on(game, word)}")
     }
   }
 }
@@ -33,7 +33,7 @@ pub fn show_grid(edit page: Page, game: Game) {
     for idea in ideas_met(game) {
       words = Shape.all.map(shape => Word { idea, pattern: Pattern { shape, is_causing } })
       if not words.any(word => game.notebook.has(word)) { continue }
-      label = "{idea.root().dashed()}  {verb_for(idea).base}"
+      label = "{game.language.root(idea).dashed()}  {verb_for(idea).base}"
       page.line(grid_row(label, words.map(word => grid_cell(game, word))))
     }
   }
@@ -53,33 +53,38 @@ fn grid_row(label: Str, cells: [Text]) -> Text {
 
 fn grid_cell(game: Game, word: Word) -> Text {
   if not game.notebook.has(word) { return "." }
-  if word.irregular() is none { "{word}" } else { "{word}*" }
+  game.language.spell(word) + if word.irregular() is none { "" } else { "*" }
 }
 
 fn ideas_met(game: Game) -> List<Idea> {
   Idea.all.filter(idea => game.notebook.any(word => word.idea == idea))
 }
 
-pub fn show_split(edit page: Page, letters: [u8]) {
-  match lexicon.recognize(letters) {
+pub fn show_split(edit page: Page, language: Language, letters: [u8]) {
+  match language.recognize(letters) {
     :regular(word) => {
-      show_parts(edit page, word.parts(), verb_for(word.idea).gerund)
-      remark = if word.irregular() is none { "" } else { " But the yard says {word}." }
+      show_parts(edit page, language.grammar, language.parts(word), verb_for(word.idea).gerund)
+      remark = if word.irregular() is none {
+        ""
+      } else {
+        " But the yard says {language.spell(word)}."
+      }
+
       page.paragraph("Together: {literal_meaning(word)}.{remark}")
     }
     :irregular(irregular) => page.paragraph(
-      "The word {irregular.form} is irregular, so it doesn't come apart. It means "
-        + "{sense(irregular.word()).gloss}: {literal_meaning(irregular.word())}."
+      "The word {language.irregular_form(irregular)} is irregular, so it doesn't come apart. "
+        + "It means {sense(irregular.word()).gloss}: {literal_meaning(irregular.word())}."
     )
-    :unknown_root(parts) => show_parts(edit page, parts, "not one of the yard's")
+    :unknown_root(parts) => show_parts(edit page, language.grammar, parts, "not one of the yard's")
     :malformed => page.paragraph("That doesn't come apart into a root and a pattern.")
   }
 }
 
 // Prints the word, and then its root's letters and its pattern's, each below where it came from.
-fn show_parts(edit page: Page, parts: Parts, root_meaning: Str) {
-  letters = grammar.weave(parts)
-  template = parts.pattern.template()
+fn show_parts(edit page: Page, rules: Grammar, parts: Parts, root_meaning: Str) {
+  letters = rules.weave(parts)
+  template = rules.template(parts.pattern)
   var root_letters = "", pattern_letters = ""
   for index, letter in letters {
     is_root = template[index].is_digit()
@@ -90,5 +95,5 @@ fn show_parts(edit page: Page, parts: Parts, root_meaning: Str) {
   page.gap()
   page.line("  {letters.utf8_lossy()}")
   page.entry(root_letters, "root {parts.root.dashed()}: {root_meaning}")
-  page.entry(pattern_letters, "pattern {template}: {parts.pattern.name()}")
+  page.entry(pattern_letters, "pattern {template.utf8_lossy()}: {parts.pattern.name()}")
 }

@@ -8,7 +8,7 @@ fn printed(show: fn(edit Page)) -> List<Text> {
 }
 
 fn game_after(said: [Str]) -> Game {
-  var game = Game.new()
+  var game = Game.new(lexicon.original)
   for word in said { _ = game.say(word) }
   game
 }
@@ -37,7 +37,7 @@ test "the grid shows the gaps" {
 }
 
 test "a word is split into its root and its pattern" {
-  expect printed((edit page) => show_split(edit page, "husseka")) == [
+  expect printed((edit page) => show_split(edit page, lexicon.original, "husseka")) == [
     "    husseka",
     "    h.ss.k.     root h-s-k: drying out",
     "    .u..e.a     pattern 1u22e3a: causing place",
@@ -47,14 +47,16 @@ test "a word is split into its root and its pattern" {
 
 test "every regular word is shown with the root and pattern that made it" {
   word = each(lexicon.all_words())
-  lines = printed((edit page) => show_split(edit page, word.regular_form()))
-  expect lines[1].contains("root {word.idea.root().dashed()}:")
+  lines = printed(
+    (edit page) => show_split(edit page, lexicon.original, lexicon.original.regular_form(word))
+  )
+  expect lines[1].contains("root {lexicon.original.root(word.idea).dashed()}:")
   expect lines[2].ends_with(": {word.pattern.name()}")
 }
 
 test "every regular word's letters are shared out between its root and its pattern" {
   for word in lexicon.all_words() {
-    lines = printed((edit page) => show_split(edit page, coinage(word)))
+    lines = printed((edit page) => show_split(edit page, lexicon.original, coinage(word)))
     [whole, root, pattern] = lines[..3].map(line => line.trim().cut(' ').0) else panic("three rows")
     expect whole == coinage(word) and root.size == whole.size and pattern.size == whole.size
     for at, letter in whole.bytes { expect [root[at], pattern[at]].sorted() == ['.', letter] }
@@ -70,14 +72,17 @@ test "every regular word's letters are shared out between its root and its patte
 
 test "an irregular word isn't split, and keeps its form and its meaning" {
   word = each(lexicon.Irregular.all).word()
-  lines = printed((edit page) => show_split(edit page, yard_word(word)))
+  lines = printed((edit page) => show_split(edit page, lexicon.original, yard_word(word)))
   expect unwrapped(lines.join(" "))
     == "The word {yard_word(word)} is irregular, so it doesn't come apart. "
       + "It means {sense(word).gloss}: {literal_meaning(word)}."
 }
 
 test "other words say why they can't be split" {
-  expect printed((edit page) => show_split(edit page, "nau"))[0].contains("nau is irregular")
-  expect printed((edit page) => show_split(edit page, "batas"))[1].contains("not one of the yard's")
-  expect printed((edit page) => show_split(edit page, "saw"))[0].contains("doesn't come apart")
+  expect printed((edit page) => show_split(edit page, lexicon.original, "nau"))[0]
+    .contains("nau is irregular")
+  expect printed((edit page) => show_split(edit page, lexicon.original, "batas"))[1]
+    .contains("not one of the yard's")
+  expect printed((edit page) => show_split(edit page, lexicon.original, "saw"))[0]
+    .contains("doesn't come apart")
 }

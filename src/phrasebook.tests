@@ -93,9 +93,9 @@ pub fn finishes(job: Job, word: Word) -> Bool {
 
 test "the lexicon spells every word as the phrasebook does" {
   for word in lexicon.all_words() {
-    expect word.regular_form() == coinage(word).bytes
-    expect word.yard_form() == yard_word(word).bytes
-    expect "{word}" == yard_word(word)
+    expect lexicon.original.regular_form(word) == coinage(word).bytes
+    expect lexicon.original.yard_form(word) == yard_word(word).bytes
+    expect lexicon.original.spell(word) == yard_word(word)
   }
 }
 

@@ -10,13 +10,14 @@ import ./shipwright
 import ./story
 
 pub type Session {
-  game: Game = Game.new(),
+  game: Game = Game.new(lexicon.original),
   echoed: Size = 0,  // how many of the adopted words the crew have been heard using
   next_hint: hints.Level = :root,
   pub readonly is_over: Bool = false,
 }
   // Game's own claim wouldn't notice the whole game being replaced.
   claim every method { nothing_is_lost(old @game, @game) }
+  claim every method { identical(@game.language, old @game.language) }
 
 pub fn Session.new() -> Session { Session {} }
 
@@ -43,7 +44,7 @@ pub fn Session.respond(edit self, line: [u8]) -> Text {
   var page = Page.new()
   match commands.parse(line) {
     :say(letters) => @say(edit page, letters)
-    :split(letters) => notebook.show_split(edit page, letters)
+    :split(letters) => notebook.show_split(edit page, @game.language, letters)
     :words => {
       notebook.show_words(edit page, @game)
       story.tally(edit page, @game)
@@ -66,8 +67,8 @@ pub fn Session.respond(edit self, line: [u8]) -> Text {
 }
 
 fn Session.say(edit self, edit page: Page, letters: [u8]) {
-  turn = @game.say(letters) else return shipwright.puzzle_over(edit page, letters)
-  shipwright.react(edit page, letters, turn)
+  turn = @game.say(letters) else return shipwright.puzzle_over(edit page, @game.language, letters)
+  shipwright.react(edit page, @game.language, letters, turn)
   finished = turn.finished else {
     if @game.job() is some(job) and hints.nudge(job, turn.word) is some(nudge) {
       page.paragraph("({nudge})")
@@ -91,13 +92,13 @@ fn Session.say(edit self, edit page: Page, letters: [u8]) {
 fn Session.echo_adopted_word(edit self, edit page: Page, turn: Turn) {
   just_adopted: Word? = if turn.is_newly_adopted { turn.word } else { none }
   if @game.adopted.get(@echoed) is some(word) and word != just_adopted {
-    story.echo(edit page, word)
+    story.echo(edit page, @game.language, word)
     @echoed += 1
   }
 }
 
 fn Session.show_job(self, edit page: Page) {
-  if @game.job() is some(job) { story.job(edit page, job) }
+  if @game.job() is some(job) { story.job(edit page, @game.language, job) }
 }
 
 fn Session.show_ship(self, edit page: Page) {

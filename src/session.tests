@@ -152,7 +152,7 @@ test "at every job, every coinage is answered with what it means" {
   start = session_at(each(Job.all))
   for word in lexicon.all_words() {
     var session = copy start
-    reply = session.reply(word.regular_form().utf8_lossy())
+    reply = session.reply(lexicon.original.regular_form(word).utf8_lossy())
     expect reply.lower_ascii().contains("{sense(word).gloss}.\"")
   }
 }
@@ -161,8 +161,8 @@ type Move = coin(Word) | repeat(Word) | solve | words | grid | ship | job | hint
 
 fn Move.line(self, session: Session) -> Text {
   match self {
-    :coin(word) => word.regular_form().utf8_lossy()
-    :repeat(word) => "{word}"
+    :coin(word) => lexicon.original.regular_form(word).utf8_lossy()
+    :repeat(word) => lexicon.original.spell(word)
     :solve => walkthrough[session.game.jobs_done]
     :words => "words"
     :grid => "grid"
@@ -186,7 +186,7 @@ test "however the game is played, irregular words keep their forms and the ship 
     // only to open her reply, where it has a capital.
     if move == :hint { continue }
     for irregular in Irregular.all {
-      expect not reply.contains(irregular.word().regular_form().utf8_lossy())
+      expect not reply.contains(lexicon.original.regular_form(irregular.word()).utf8_lossy())
     }
   }
 
@@ -206,5 +206,5 @@ test "splitting a word doesn't say it" {
   var session = Session.new()
   word = each("mikadur", "mitarub")  // the first job's answer, and a useful word
   expect session.reply("split {word}").starts_with("{word} ")
-  expect session.game == Game.new()
+  expect session.game == Game.new(lexicon.original)
 }

@@ -1,27 +1,28 @@
 // What the shipwright says and does when she hears a word.
 import ./game { Turn }
 import ./grammar { Parts, Pattern }
-import ./lexicon { Irregular, Word }
+import ./lexicon { Irregular, Language, Word }
 import ./page { Page }
 import ./senses { literal_meaning, sense }
 
-pub fn react(edit page: Page, letters: [u8], turn: Turn) {
+pub fn react(edit page: Page, language: Language, letters: [u8], turn: Turn) {
   interpret(edit page, letters, turn.word)
-  if turn.correction is some(irregular) { correct(edit page, irregular) }
+  if turn.correction is some(irregular) { correct(edit page, language, irregular) }
   if turn.finished is some(job) and job.answer_for(turn.word) is some(answer) {
     page.paragraph(answer.outcome)
   } else {
     page.paragraph(sense(turn.word).scene)
   }
 
-  if verdict(turn) is some(text) { page.paragraph(text) }
+  if verdict(language, turn) is some(text) { page.paragraph(text) }
 }
 
 // Returns what she thinks of the word itself, if there's anything to add.
-fn verdict(turn: Turn) -> Text? {
+fn verdict(language: Language, turn: Turn) -> Text? {
   word = turn.word
   if turn.is_newly_adopted {
-    "\"We never had a word for that. We do now.\" She chalks {word} on the yard wall."
+    "\"We never had a word for that. We do now.\" "
+      + "She chalks {language.spell(word)} on the yard wall."
   } else if turn.is_new and sense(word).standing == :curious {
     "\"Nobody has ever called it that, and I doubt they will. But I knew what you meant.\""
   } else if word.irregular() is not none and turn.correction is none {
@@ -40,10 +41,9 @@ fn interpret(edit page: Page, letters: [u8], word: Word) {
   page.paragraph("\"{said},\" says the shipwright. \"{capitalized(meaning)}.\"")
 }
 
-fn correct(edit page: Page, irregular: Irregular) {
-  page.paragraph(
-    "\"You built that by the rules, but we say {irregular.form}. {history(irregular)}\""
-  )
+fn correct(edit page: Page, language: Language, irregular: Irregular) {
+  form = language.irregular_form(irregular)
+  page.paragraph("\"You built that by the rules, but we say {form}. {history(irregular)}\"")
 }
 
 // Each irregular word got that way as words in real languages do.
@@ -56,11 +56,11 @@ table history(irregular: Irregular) -> Str {
 }
 
 // For letters that aren't a word, she says how much of them she could follow.
-pub fn puzzle_over(edit page: Page, letters: [u8]) {
-  if lexicon.recognize(letters) is :unknown_root(parts) {
+pub fn puzzle_over(edit page: Page, language: Language, letters: [u8]) {
+  if language.recognize(letters) is :unknown_root(parts) {
     puzzle_over_root(edit page, parts)
   } else {
-    puzzle_over_letters(edit page, letters)
+    puzzle_over_letters(edit page, language, letters)
   }
 }
 
@@ -85,10 +85,11 @@ fn pattern_meaning(pattern: Pattern) -> Str {
   }
 }
 
-fn puzzle_over_letters(edit page: Page, letters: [u8]) {
-  if lexicon.idea_heard_in(letters) is some(idea) {
+fn puzzle_over_letters(edit page: Page, language: Language, letters: [u8]) {
+  if language.idea_heard_in(letters) is some(idea) {
+    root = language.root(idea).dashed()
     page.paragraph(
-      "The shipwright tilts her head. \"I hear {idea.root().dashed()} in that, so it's about "
+      "The shipwright tilts her head. \"I hear {root} in that, so it's about "
         + "{senses.verb_for(idea).gerund}. But it isn't in any pattern that I know.\""
     )
   } else {

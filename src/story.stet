@@ -1,7 +1,7 @@
 // What's told between the player's words: the opening, each job and the ending.
 import ./game { Game, is_useful }
 import ./jobs { Job }
-import ./lexicon { Word }
+import ./lexicon { Language, Word }
 import ./page { Page }
 import ./senses { sense }
 import ./shipwright { capitalized }
@@ -19,7 +19,7 @@ pub fn opening(edit page: Page) {
   )
 }
 
-pub fn job(edit page: Page, job: Job) {
+pub fn job(edit page: Page, language: Language, job: Job) {
   script = job.script()
   page.heading("{Int(job) + 1} of {Job.all.size}: {capitalized(job.name)}")
   page.paragraph("{script.setting} You overhear:")
@@ -27,15 +27,15 @@ pub fn job(edit page: Page, job: Job) {
   for overheard in script.overheard {
     word = overheard.word
     remark = if word.irregular() is none { "" } else { " (The word is irregular.)" }
-    page.entry("{word}", "{sense(word).gloss}. {overheard.occasion}{remark}")
+    page.entry(language.spell(word), "{sense(word).gloss}. {overheard.occasion}{remark}")
   }
 
   page.paragraph("\"{script.request}\"")
 }
 
 // Shows the crew using a word that the player invented.
-pub fn echo(edit page: Page, word: Word) {
-  named = "{word} ({sense(word).gloss})"
+pub fn echo(edit page: Page, language: Language, word: Word) {
+  named = "{language.spell(word)} ({sense(word).gloss})"
   event = match (word.pattern.shape, word.pattern.is_causing) {
     (:action, _) => "you hear the foreman shout {named}, and everyone knows what to do"
     (:doer, false) => "a man comes to the gate, asking for work as a {named}"
@@ -63,6 +63,6 @@ pub fn ending(edit page: Page, game: Game) {
   )
   page.paragraph("The ship sails on the evening tide, but your words stay on the yard wall:")
   page.gap()
-  for word in game.adopted { page.entry("{word}", sense(word).gloss) }
+  for word in game.adopted { page.entry(game.language.spell(word), sense(word).gloss) }
   tally(edit page, game)
 }
