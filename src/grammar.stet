@@ -28,10 +28,23 @@ pub data Parts { root: Root, pattern: Pattern }
 // What a shape weaves around a root.
 pub data Frame { prefix: Text = "", first_vowel: u8, second_vowel: u8, suffix: Text = "" }
 
-// One yard's patterns. The frames are in the order of the shapes.
-pub data Grammar { frames: [Frame; 4] }
+// How causing is marked: by doubling the middle consonant, or by a syllable outside the whole word.
+pub type Mark = doubling | in_front(Text) | at_end(Text)
 
-pub fn Grammar.frame(self, shape: Shape) -> read Frame { @frames[Int(shape)] }
+// One yard's patterns. The frames are in the order of the shapes.
+pub data Grammar { frames: [Frame; 4], mark: Mark }
+
+// Returns all that stands before the root's first consonant.
+pub fn Grammar.prefix(self, pattern: Pattern) -> Text {
+  prefix = @frames[Int(pattern.shape)].prefix
+  if pattern.is_causing and @mark is :in_front(syllable) { syllable + prefix } else { prefix }
+}
+
+// Returns all that stands after the root's last consonant.
+pub fn Grammar.suffix(self, pattern: Pattern) -> Text {
+  suffix = @frames[Int(pattern.shape)].suffix
+  if pattern.is_causing and @mark is :at_end(syllable) { suffix + syllable } else { suffix }
+}
 
 // Returns the pattern with a digit in place of each consonant, such as "mi1a2u3".
 pub fn Grammar.template(self, pattern: Pattern) -> List<u8> { @fill(pattern, '1', '2', '3') }
@@ -41,12 +54,12 @@ pub fn Grammar.weave(self, parts: Parts) -> List<u8> {
 }
 
 fn Grammar.fill(self, pattern: Pattern, first: u8, middle: u8, last: u8) -> List<u8> {
-  frame = @frame(pattern.shape)
-  var letters = copy frame.prefix.bytes
+  frame = @frames[Int(pattern.shape)]
+  var letters = @prefix(pattern).into_bytes()
   letters.extend([first, frame.first_vowel, middle])
-  if pattern.is_causing { letters.push(middle) }
+  if pattern.is_causing and @mark is :doubling { letters.push(middle) }
   letters.extend([frame.second_vowel, last])
-  letters.extend(frame.suffix)
+  letters.extend(@suffix(pattern))
   letters
 }
 
@@ -73,9 +86,8 @@ pub fn Grammar.take_apart(self, letters: [u8]) -> Parts? {
 }
 
 fn Grammar.fit(self, letters: [u8], pattern: Pattern) -> Parts? {
-  frame = @frame(pattern.shape)
-  start = frame.prefix.size
-  end = letters.size - frame.suffix.size
+  start = @prefix(pattern).size
+  end = letters.size - @suffix(pattern).size
   if end - start is not 5 | 6 { return none }
 
   root = Root {

@@ -28,3 +28,27 @@ test "near misses don't come apart" {
     each("", "kdr", "kadur", "mikadar", "kuder", "kadtar", "kadddar", "aadar", "k-d-r", "KADAR")
   expect original.take_apart(text) is none
 }
+
+fn marked_by(mark: Mark) -> Grammar { Grammar { ..original, mark } }
+
+test "a causing syllable goes outside the whole word, which still comes apart" {
+  (rules, expected) = each(
+    (marked_by(:in_front("so")), "sokadar sokodir somikadur sokudera"),
+    (marked_by(:at_end("un")), "kadarun kodirun mikadurun kuderaun"),
+  )
+  expect rules.is_clear()
+  for index, word in expected.words().list() {
+    parts = Parts { root: cut, pattern: patterns[4 + index] }
+    expect rules.weave(parts) == word.bytes and rules.take_apart(word) == parts
+  }
+
+  expect rules.take_apart(each("kaddar", "misokadur", "kuderuna")) is none
+}
+
+test "a grammar isn't clear if a prefix of one pattern could be the start of another's root" {
+  var rules = copy original
+  rules.frames[3] = Frame { first_vowel: 'i', second_vowel: 'a', suffix: "un" }
+  place = Parts { root: Root { first: 'm', middle: 'k', last: 'd' }, pattern: patterns[3] }
+  expect rules.take_apart(rules.weave(place))?.pattern.shape == :tool  // mikadun
+  expect not rules.is_clear()
+}

@@ -1,5 +1,6 @@
 // Help with the job in hand: a nudge after a near miss, and hints on request.
 import ./game { Game, every_answer_has_its_clues }
+import ./grammar { Mark }
 import ./jobs { Job }
 import ./lexicon { Word }
 import ./senses { sense }
@@ -50,8 +51,17 @@ inline fn pattern_hint(game: Game, job: Job, wanted: Word) -> Text {
   shape = "Weave them as in {glossed(game, model)}, whose root is {root.dashed()}"
   if not wanted.pattern.is_causing { return "{shape}." }
 
-  doubled = clue(game, job, word => word.pattern.is_causing)
-  "{shape}. To make it happen, double the middle consonant, as in {glossed(game, doubled)}."
+  marked = clue(game, job, word => word.pattern.is_causing)
+  way = how_to_add(game.language.grammar.mark)
+  "{shape}. To make it happen, {way}, as in {glossed(game, marked)}."
+}
+
+fn how_to_add(mark: Mark) -> Text {
+  match mark {
+    :doubling => "double the middle consonant"
+    :in_front(syllable) => "put \"{syllable}\" in front of the whole word"
+    :at_end(syllable) => "put \"{syllable}\" at the end of the whole word"
+  }
 }
 
 // An irregular word is left for the shipwright to reveal, unless she already has.

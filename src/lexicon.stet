@@ -73,6 +73,7 @@ pub const original: Language = Language.of(
       Frame { prefix: "mi", first_vowel: 'a', second_vowel: 'u' },
       Frame { first_vowel: 'u', second_vowel: 'e', suffix: "a" },
     ],
+    mark: :doubling,
   },
   [
     Root { first: 'd', middle: 'b', last: 'k' },  // strike
@@ -141,12 +142,20 @@ pub fn Reading.word(self) -> Word? {
   }
 }
 
-// Returns the root that a malformed word seems to be aiming at, going by its consonants.
+// Returns the root that a malformed word seems to be aiming at, going by its consonants. Those
+// of the yard's prefixes and endings may stand around it. If two roots fit, it returns neither.
 pub fn Language.idea_heard_in(self, letters: [u8]) -> Idea? {
   var consonants = letters.filter(letter => letter.is_letter() and not grammar.is_vowel(letter))
   consonants.dedup()
-  ([first, middle, last] | ['m', first, middle, last]) = consonants else return none
-  Idea.all.first_where(idea => @root(idea).letters() == [first, middle, last])
+  prefixes = grammar.patterns.map(pattern => @grammar.prefix(pattern)).join("")
+  suffixes = grammar.patterns.map(pattern => @grammar.suffix(pattern)).join("")
+  fitting = Idea.all.filter(idea => {
+    consonants.cut_bytes(@root(idea).letters()) is (before, some(after))
+      and before.all(letter => prefixes.bytes.has(letter))
+      and after.all(letter => suffixes.bytes.has(letter))
+  })
+
+  if fitting is [idea] { idea } else { none }
 }
 
 pub proof fn every_coinage_is_recognized(language: Language, word: Word) {

@@ -40,3 +40,26 @@ test "a language in which a word could be read in two ways is refused" {
   expect Language.of(rules, same_roots, forms) is none
   expect Language.of(rules, roots, ["smidja", "tavu", "bruna", "nau", each("nau", "batas")]) is none
 }
+
+fn marked_by(mark: grammar.Mark) -> Language {
+  Language.of(Grammar { ..original.grammar, mark }, original.roots, original.forms)
+    else panic("the mark makes the language ambiguous")
+}
+
+test "a root is heard past the consonants of prefixes and endings, each on its own side" {
+  expect marked_by(:in_front("so")).idea_heard_in(each("somikadar", "misokadur", "sakdr")) == :cut
+  expect marked_by(:at_end("un")).idea_heard_in(each("mikadarun", "kadarin")) == :cut
+  expect marked_by(:in_front("so")).idea_heard_in(each("kadaros", "nokadar")) is none
+  expect marked_by(:at_end("un")).idea_heard_in(each("nukadar", "kadarum")) is none
+}
+
+test "if two roots fit a malformed word, neither is named" {
+  var roots = copy original.roots
+  roots[Int(Idea.sing)] = Root { first: 'm', middle: 'k', last: 'd' }
+  language = Language.of(marked_by(:at_end("or")).grammar, roots, original.forms)
+    else panic("no word is spelled as another")
+
+  // This is mi- and k-d-r, or else m-k-d and -or.
+  expect language.idea_heard_in("mikadar") is none
+  expect language.idea_heard_in("kadir") == :cut and language.idea_heard_in("mikad") == :sing
+}
