@@ -1,0 +1,128 @@
+// The rules of the languages, from NOTES.md. There are few enough yards to try every one.
+import ./commands
+import ./grammar { Pattern, patterns }
+import ./lexicon { Idea, Irregular, Word, all_words, causing, plain }
+
+// Returns every regular word, and then every irregular one.
+fn words_of(language: Language) -> List<Text> {
+  all_words().map(word => language.regular_form(word).utf8_lossy())
+    + Irregular.all.map(irregular => language.spell(irregular.word()))
+}
+
+fn is_vowel(letter: u8) -> Bool { "aeiou".bytes.has(letter) }
+
+test next {
+  1   => 2
+  998 => 999
+  999 => 1
+}
+
+test "no two yards have the same language, or a word in common with yard 1 or the yard before" {
+  set_time_limit(120s)
+  first = words_of(language_of(1))
+  expect language_of(1) == lexicon.original
+
+  var languages = Set.of([first]), before = copy first
+  for yard in 2..=999 {
+    words = words_of(language_of(yard))
+    expect not Set.of(first + before).has_any(Set.of(words))
+    languages.add(words)
+    before = words
+  }
+
+  expect languages.size == 999
+}
+
+test "every yard's roots, patterns and words keep the rules" {
+  set_time_limit(120s)
+  for yard in 1..=999 {
+    language = language_of(yard)
+    expect_roots_apart(language)
+    expect_own_patterns(language)
+    expect_true_irregulars(language)
+    for word in words_of(language) { expect_sayable(word) }
+    for word in all_words() {
+      expect language.recognize(language.regular_form(word)) == :regular(word)
+    }
+  }
+}
+
+fn expect_roots_apart(language: Language) {
+  roots = Idea.all.map(idea => language.root(idea).letters())
+  for at, root in roots {
+    expect Set.of(root).size == 3
+    for other in roots[..at] {
+      expect [0, 1, 2].count(place => root[place] == other[place]) <= 1
+    }
+  }
+}
+
+fn expect_own_patterns(language: Language) {
+  frames = language.grammar.frames
+  expect Set.of(frames.map(frame => (frame.first_vowel, frame.second_vowel))).size == 4
+  expect 1 <= frames.count(frame => frame.prefix != "" or frame.suffix != "") <= 3
+  if language.grammar.mark is :in_front(syllable) | :at_end(syllable) {
+    expect syllable.bytes.count(is_vowel) == 1
+  }
+}
+
+fn expect_true_irregulars(language: Language) {
+  for irregular in Irregular.all {
+    expect language.grammar.take_apart(language.yard_form(irregular.word())) is none
+  }
+
+  // The lantern's form is its regular form, with letters dropped.
+  regular = language.regular_form(causing(:see, :tool))
+  worn = language.yard_form(causing(:see, :tool))
+  var kept = 0
+  for letter in regular {
+    if worn.get(kept) == letter { kept += 1 }
+  }
+
+  expect kept == worn.size and worn.size < regular.size
+}
+
+fn expect_sayable(word: Str) {
+  expect 1 <= word.size <= 10 and word.bytes.all(letter => 'a' <= letter <= 'z')
+  for at in 2..word.size { expect word.bytes[at - 2..at + 1].count(is_vowel) is 1 | 2 }
+  expect commands.parse(word) == :say(copy word.bytes)
+}
+
+test "in every yard, one wrong vowel makes another word on the root, or is told the root" {
+  set_time_limit(120s)
+  for yard in 1..=999 {
+    language = language_of(yard)
+    for word in all_words() {
+      regular = language.regular_form(word)
+      for at, letter in regular {
+        if not is_vowel(letter) { continue }
+        for vowel in "aeiou".bytes {
+          var letters = copy regular
+          letters[at] = vowel
+          reading = language.recognize(letters)
+          heard = if reading == :malformed {
+            language.idea_heard_in(letters)
+          } else {
+            reading.word()?.idea
+          }
+
+          expect heard == word.idea
+        }
+      }
+    }
+  }
+}
+
+test "yards 2, 3 and 4 show the three ways of marking causing" {
+  expect language_of(2).grammar.mark is :in_front(_)
+  expect language_of(3).grammar.mark is :at_end(_)
+  expect language_of(4).grammar.mark is :doubling
+}
+
+test "which shapes have a prefix or an ending varies between yards" {
+  frames = [2, 3, 4, 5, 6, 7, 8, 9, 10, 11, 12].map(yard => language_of(yard).grammar.frames)
+  shape = Int(each(Shape.all))
+  expect frames.any(all => all[shape].prefix != "")
+  expect frames.any(all => all[shape].suffix != "")
+  expect frames.any(all => all[shape].prefix == "" and all[shape].suffix == "")
+}
