@@ -3,8 +3,9 @@
 // Classes share a yard by its number. Any change to what's drawn here, or to the order of drawing,
 // changes the languages, so src/yards.tests pins them all.
 import random { Rng }
-import ./grammar { Consonant, Frame, Grammar, Mark, Root, Shape }
+import ./grammar { Consonant, Frame, Grammar, Mark, Parts, Root, Shape }
 import ./lexicon { Language }
+import ./taboo
 
 const count = 999
 
@@ -43,8 +44,9 @@ fn propose(edit rng: Rng, yard: Int) -> Language? {
   var pool = copy consonants
   rng.shuffle(edit pool)
   rules = try draw_grammar(edit rng, edit pool, yard)
-  roots = try draw_roots(edit rng, pool)
+  roots = try draw_roots(edit rng, rules, pool)
   forms = draw_forms(edit rng, rules, roots[Int(lexicon.Idea.see)])
+  if forms.any(form => taboo.is_rude(form)) { return none }
   language = try Language.of(rules, roots, forms)
 
   // An irregular word mustn't seem to be built on some other word's root.
@@ -102,20 +104,29 @@ fn draw_ending(edit rng: Rng, edit pool: List<Consonant>) -> Text? {
 
 fn draw_vowel(edit rng: Rng) -> u8 { "aeiou"[rng.below(5)] }
 
-fn draw_roots(edit rng: Rng, pool: [Consonant]) -> [Root; 14]? {
-  var roots = [try draw_root(edit rng, pool, []); 14]
-  for at in 1..roots.size { roots[at] = try draw_root(edit rng, pool, roots[..at]) }
+fn draw_roots(edit rng: Rng, rules: Grammar, pool: [Consonant]) -> [Root; 14]? {
+  var roots = [try draw_root(edit rng, rules, pool, []); 14]
+  for at in 1..roots.size {
+    roots[at] = try draw_root(edit rng, rules, pool, roots[..at])
+  }
+
   roots
 }
 
-fn draw_root(edit rng: Rng, pool: [Consonant], others: [Root]) -> Root? {
+// This gives up in the end, since some patterns are rude on any root.
+fn draw_root(edit rng: Rng, rules: Grammar, pool: [Consonant], others: [Root]) -> Root? {
   for _ in 0..100 {
     [first, middle, last] = rng.sample(pool, 3) else return none
     root = Root { first, middle, last }
-    if others.all(other => are_far_apart(root, other)) { return root }
+    if others.all(other => are_far_apart(root, other)) and not is_taboo(rules, root) { return root }
   }
 
   none
+}
+
+fn is_taboo(rules: Grammar, root: Root) -> Bool {
+  taboo.is_rude(root.letters())
+    or grammar.patterns.any(pattern => taboo.is_rude(rules.weave(Parts { root, pattern })))
 }
 
 // One wrong consonant never gives another root.

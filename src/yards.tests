@@ -126,3 +126,28 @@ test "which shapes have a prefix or an ending varies between yards" {
   expect frames.any(all => all[shape].suffix != "")
   expect frames.any(all => all[shape].prefix == "" and all[shape].suffix == "")
 }
+
+// This is written apart from the list in src/taboo.stet, so that a slip there shows up here.
+const offensive = """
+  anal anus arse ass bastard bitch bollock boner boob bugger butt chink clit cock coon crap cum cunt
+  dago damn dick dik dike dildo dyke fag fart fuck fuk gook hell homo jap jizz kaffir kike kok kunt
+  nazi negro niga nigg niger paki pedo penis piss poop porn prick pube puss rape rapist retard semen
+  sex shag shit slag slut spaz spic spik tit turd twat vagina wank whore wog wop
+  """
+
+test "no word is offensive, apart from two in yard 1 that have always had \"ass\" in them" {
+  set_time_limit(120s)
+  var found = List<Text>()
+  for yard in 1..=999 {
+    language = language_of(yard)
+    for word in words_of(language) {
+      if offensive.words().any(part => word.contains(part)) { found.push("{yard} {word}") }
+    }
+
+    for idea in Idea.all {
+      expect language.root(idea).dashed() is not "f-g-t" | "f-k-r" | "k-n-t" | "n-g-r" | "s-h-t"
+    }
+  }
+
+  expect found == ["1 hassak", "1 mihassuk"]
+}
