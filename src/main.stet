@@ -1,10 +1,38 @@
 // Three Letters Build a Ship: a game of coining words, played a line at a time.
 must not panic
 
+import cli
 import io
 import ./session { Session }
+import ./yards { Yard }
 
-fn main() {
+// Three Letters Build a Ship: coin words in a shipyard's language, until the ship is launched.
+data Options {
+  yard: Yard = 1,  // start in yard N, from 1 to 999. Each has a language of its own
+}
+
+Options is cli.Cli { yard as "--yard N" }
+
+fn main() -> u8 {
+  // A game is played just when the arguments are right, and in the yard that they name.
+  claim before play(yard) {
+    last cli.read<Options> returned options and yard == options.yard
+  }
+
+  claim after cli.read<Options> returned _ { play called }
+  claim play.calls.size <= 1
+
+  options = cli.read<Options>("three-letters", reject_repeats: true) catch e {
+    return cli.report(e)
+  }
+
+  play(options.yard)
+  0
+}
+
+fn play(yard: Yard) {
+  claim before Session.new(started) { started == yard }
+
   // There's one sitting: each line is answered by the session that answered the line before.
   claim before Session.respond(session, _) {
     not Session.respond called
@@ -28,7 +56,7 @@ fn main() {
   claim after Session.opening returned opening { io.write_stdout(opening.bytes) called }
   claim after Session.respond returned reply { io.write_stdout(reply.bytes) called }
 
-  var session = Session.new(), input = io.stdin()
+  var session = Session.new(yard), input = io.stdin()
   io.write_stdout(session.opening())
   while not session.is_over {
     line = input.read_line() else return

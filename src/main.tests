@@ -31,3 +31,43 @@ test "the program prints the session's replies and nothing else, until it's over
     expect result.stdout == stdout
   })
 }
+
+test "--yard starts that yard, and yard 1 is the default" with scenarios {
+  (args, yard) = each(("", 1), ("--yard 1", 1), ("--yard 7", 7), ("--yard=999", 999))
+  var session = Session.new(yard)
+  stdout = session.opening() + session.respond("mikadur")
+
+  scenarios.run(main, autostart: false, () => {
+    result = run_command(args, input: "mikadur\n")
+    expect result.exit_code == 0 and result.stderr == "" and result.stdout == stdout
+  })
+}
+
+test "a wrong number or an unknown argument gets a message, and starts no game" with scenarios {
+  (args, named) = each(
+    ("--yard 0", "yard"),
+    ("--yard 1000", "yard"),
+    ("--yard seven", "yard"),
+    ("--yard -1", "yard"),
+    ("--yard 7.5", "yard"),
+    ("--yard 99999999999999999999", "yard"),
+    ("--yard", "yard"),
+    ("--yard 0 --yard 3", "yard"),
+    ("--dock 7", "--dock"),
+    ("7", "operands"),
+    ("--yard 7 8", "operands"),
+  )
+  scenarios.run(main, autostart: false, () => {
+    result = run_command(args, input: "quit\n")
+    expect result.exit_code == 2 and result.stdout == "" and result.stderr.contains(named)
+  })
+}
+
+test "--help describes the option, and starts no game" with scenarios {
+  scenarios.run(main, autostart: false, () => {
+    result = run_command("--help", input: "quit\n")
+    expect result.exit_code == 0 and result.stderr == ""
+    expect result.stdout.contains("--yard N") and result.stdout.contains("1 to 999")
+    expect not result.stdout.contains("Keel")
+  })
+}

@@ -8,9 +8,11 @@ import ./page { Page }
 import ./picture
 import ./shipwright
 import ./story
+import ./yards { Yard }
 
 pub type Session {
-  game: Game = Game.new(lexicon.original),
+  yard: Yard,
+  game: Game,
   echoed: Size = 0,  // how many of the adopted words the crew have been heard using
   next_hint: hints.Level = :root,
   pub readonly is_over: Bool = false,
@@ -19,11 +21,15 @@ pub type Session {
   claim every method { nothing_is_lost(old @game, @game) }
   claim every method { identical(@game.language, old @game.language) }
 
-pub fn Session.new() -> Session { Session {} }
+pub fn Session.new(yard: Yard = 1) -> Session {
+  claim result.yard == yard and identical(result.game.language, yards.language_of(yard))
+
+  Session { yard, game: Game.new(yards.language_of(yard)) }
+}
 
 pub fn Session.opening(self) -> Text {
   var page = Page.new()
-  story.opening(edit page)
+  story.opening(edit page, @yard)
   @show_job(edit page)
   page.paragraph("Type a word to say it, or type help.")
   page.finish()
@@ -80,7 +86,7 @@ fn Session.say(edit self, edit page: Page, letters: [u8]) {
   @next_hint = :root
   if picture.is_changed_by(finished) { @show_ship(edit page) }
   if @game.job() is none {
-    story.ending(edit page, @game)
+    story.ending(edit page, @game, @yard)
     @is_over = true
   } else {
     @echo_adopted_word(edit page, turn)

@@ -2,7 +2,7 @@ import unicode
 import ./jobs { Job }
 import ./lexicon { Irregular }
 import ./phrasebook { coinage, finishes, yard_word }
-import ./screen { unwrapped }
+import ./screen { paragraphs, unwrapped }
 import ./senses { sense }
 
 fn Session.reply(edit self, line: Str) -> Text { unwrapped(@respond(line)) }
@@ -207,4 +207,23 @@ test "splitting a word doesn't say it" {
   word = each("mikadur", "mitarub")  // the first job's answer, and a useful word
   expect session.reply("split {word}").starts_with("{word} ")
   expect session.game == Game.new(lexicon.original)
+}
+
+test "any yard but the first is named after the title" {
+  expect paragraphs(Session.new(1).opening())[1].starts_with("You have come to the yard")
+  yard = each(2, 7, 999)
+  expect paragraphs(Session.new(yard).opening())[..2]
+    == ["THREE LETTERS BUILD A SHIP", "This is yard {yard}, which has a language of its own."]
+}
+
+test "the launch ends by naming the next yard" {
+  (yard, next) = each((1, 2), (7, 8), (998, 999), (999, 1))
+  var session = Session.new(yard), reply = ""
+  for job in Job.all {
+    reply = session.respond(session.game.language.yard_form(job.script().answers[0].word))
+  }
+
+  expect paragraphs(reply).last()
+    == "Every yard on this coast has a language of its own. "
+      + "For the next one, start the game with --yard {next}."
 }

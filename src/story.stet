@@ -5,9 +5,14 @@ import ./lexicon { Language, Word }
 import ./page { Page }
 import ./senses { sense }
 import ./shipwright { capitalized }
+import ./yards { Yard }
 
-pub fn opening(edit page: Page) {
+pub fn opening(edit page: Page, yard: Yard) {
   page.paragraph("THREE LETTERS BUILD A SHIP")
+  if yard != 1 {
+    page.paragraph("This is yard {yard}, which has a language of its own.")
+  }
+
   page.paragraph(
     "You have come to the yard to learn its language, and the shipwright has decided that you "
       + "may as well be useful. She'll explain things in your tongue, but she'll only fetch "
@@ -57,7 +62,7 @@ pub fn tally(edit page: Page, game: Game) {
   )
 }
 
-pub fn ending(edit page: Page, game: Game) {
+pub fn ending(edit page: Page, game: Game, yard: Yard) {
   page.paragraph(
     "The shipwright blows her nose. \"People think that they're made of wood,\" she says."
   )
@@ -65,4 +70,8 @@ pub fn ending(edit page: Page, game: Game) {
   page.gap()
   for word in game.adopted { page.entry(game.language.spell(word), sense(word).gloss) }
   tally(edit page, game)
+  page.paragraph(
+    "Every yard on this coast has a language of its own. For the next one, start the game with "
+      + "--yard {yards.next(yard)}."
+  )
 }
