@@ -71,3 +71,23 @@ test "--help describes the option, and starts no game" with scenarios {
     expect not result.stdout.contains("Keel")
   })
 }
+
+// The owner gave these two games, to the letter.
+const first_job: [u8] = embed "golden/first_job.txt"
+const launch: [u8] = embed "golden/launch.txt"
+
+test "yard 1 prints just what its owner asked for" with scenarios {
+  (args, input, expected) = each(
+    ("", "mikadar\nsplit husseka\nhint\nmikadur\nquit\n", first_job),
+    (
+      "--yard 1",
+      "mikadur\ntorib\nnumela\ngallav\nhusseka\nruggeza\nvorrin\nzolif\nmitavvul\nsuneza\nsmidja\n"
+        + "miyaddul\npallam\n",
+      launch,
+    ),
+  )
+  scenarios.run(main, autostart: false, () => {
+    result = run_command(args, input: input)
+    expect result.exit_code == 0 and result.stdout == expected.utf8_lossy()
+  })
+}
