@@ -46,7 +46,7 @@ fn propose(edit rng: Rng, yard: Int) -> Language? {
   rules = try draw_grammar(edit rng, edit pool, yard)
   roots = try draw_roots(edit rng, rules, pool)
   forms = draw_forms(edit rng, rules, roots[Int(lexicon.Idea.see)])
-  if forms.any(form => taboo.is_rude(form)) { return none }
+  if forms.any(form => taboo.forbids(form)) { return none }
   language = try Language.of(rules, roots, forms)
 
   // An irregular word mustn't seem to be built on some other word's root.
@@ -125,8 +125,8 @@ fn draw_root(edit rng: Rng, rules: Grammar, pool: [Consonant], others: [Root]) -
 }
 
 fn is_taboo(rules: Grammar, root: Root) -> Bool {
-  taboo.is_rude(root.letters())
-    or grammar.patterns.any(pattern => taboo.is_rude(rules.weave(Parts { root, pattern })))
+  taboo.forbids(root.letters())
+    or grammar.patterns.any(pattern => taboo.forbids(rules.weave(Parts { root, pattern })))
 }
 
 // One wrong consonant never gives another root.
