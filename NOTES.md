@@ -29,6 +29,8 @@ They hold in all 999 yards.
 - From yard 2 on, no consonant of a prefix, an ending or a causing syllable is in a root, or in another
   of them. The place has no prefix or ending on the side where the causing syllable goes, since the
   planks ask for a causing place before any has been overheard.
+- The roots for eating and burning have different middle consonants, so that the two words that show
+  doubling at the ribs can't be read as adding one letter.
 - An irregular word fits none of the yard's patterns. The lantern's is its regular form with letters
   dropped.
 - A word has at most ten letters from a to z, and never three consonants or three vowels in a row.

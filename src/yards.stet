@@ -4,7 +4,7 @@
 // changes the languages, so src/yards.tests pins them all.
 import random { Rng }
 import ./grammar { Consonant, Frame, Grammar, Mark, Parts, Root, Shape }
-import ./lexicon { Language }
+import ./lexicon { Idea, Language }
 import ./taboo
 
 const count = 999
@@ -45,7 +45,11 @@ fn propose(edit rng: Rng, yard: Int) -> Language? {
   rng.shuffle(edit pool)
   rules = try draw_grammar(edit rng, edit pool, yard)
   roots = try draw_roots(edit rng, rules, pool)
-  forms = draw_forms(edit rng, rules, roots[Int(lexicon.Idea.see)])
+
+  // Causing is first heard on these two roots. If both doubled an h, it might just be adding an h.
+  if roots[Int(Idea.eat)].middle == roots[Int(Idea.burn)].middle { return none }
+
+  forms = draw_forms(edit rng, rules, roots[Int(Idea.see)])
   if forms.any(form => taboo.forbids(form)) { return none }
   language = try Language.of(rules, roots, forms)
 

@@ -1,7 +1,7 @@
 // The rules of the languages, from NOTES.md. There are few enough yards to try every one.
 import ./commands
 import ./grammar { Pattern, patterns }
-import ./lexicon { Idea, Irregular, Word, all_words, causing, plain }
+import ./lexicon { Irregular, Word, all_words, causing, plain }
 
 // Returns every regular word, and then every irregular one.
 fn words_of(language: Language) -> List<Text> {
