@@ -2,12 +2,14 @@
 // takes its spellings and answers from the phrasebook.
 import ./jobs { Job }
 import ./lexicon { Irregular, Word, all_words }
-import ./phrasebook { answers_to, coinage, finishes, root_of, yard_word }
+import ./phrasebook { Spelling, answers_to, finishes }
 import ./screen { entries, paragraphs, unwrapped }
 import ./senses { sense }
 import ./session { Session }
+import ./yards { Yard }
 
 data Model {
+  spellings: Map<Word, Spelling>,
   jobs_done: Size = 0,
   noted: List<Word> = [],
   adopted: List<Word> = [],
@@ -45,12 +47,14 @@ fn Model.say(edit self, word: Word) -> News {
   news
 }
 
-fn is_irregular(word: Word) -> Bool { yard_word(word) != coinage(word) }
+fn Model.coinage(self, word: Word) -> Text { @spellings.get(word)?.coined else panic("unlisted") }
+fn Model.yard_word(self, word: Word) -> Text { @spellings.get(word)?.said else panic("unlisted") }
+fn Model.is_irregular(self, word: Word) -> Bool { @yard_word(word) != @coinage(word) }
 
 fn Model.expect_news(self, reply: Str, news: News) {
   text = unwrapped(reply)
   if news.is_adopted and @adopted.last() is some(word) {
-    expect text.contains("She chalks {yard_word(word)} on the yard wall.")
+    expect text.contains("She chalks {@yard_word(word)} on the yard wall.")
   } else {
     expect not text.contains("She chalks")
   }
@@ -61,7 +65,7 @@ fn Model.expect_news(self, reply: Str, news: News) {
   expect text.contains("Nobody has ever called it that") == news.is_curiosity
   echoes = paragraphs(reply).filter(paragraph => paragraph.starts_with("Later,"))
   if news.echo is some(word) {
-    expect echoes is [echo] and echo.contains("{yard_word(word)} ({sense(word).gloss})")
+    expect echoes is [echo] and echo.contains("{@yard_word(word)} ({sense(word).gloss})")
   } else {
     expect echoes.is_empty()
   }
@@ -82,9 +86,9 @@ fn Model.expect_state(self, session: Session) {
   noted = all_words().filter(word => @noted.has(word))
   listing = reply_to(session, "words")
   expect entries(listing) == noted.map(word => {
-    if is_irregular(word) { return "{yard_word(word)} {sense(word).gloss} (irregular)" }
+    if @is_irregular(word) { return "{@yard_word(word)} {sense(word).gloss} (irregular)" }
     remark = if @adopted.has(word) { " (your word, adopted)" } else { "" }
-    "{yard_word(word)} {sense(word).gloss}{remark}"
+    "{@yard_word(word)} {sense(word).gloss}{remark}"
   })
 
   expect listing.contains("You have given the yard {@adopted.size} of the 31 words")
@@ -93,7 +97,7 @@ fn Model.expect_state(self, session: Session) {
   cells =
     rows.filter(row => row.get(3) == '-').flat_map(row => row[20..].words().map(cell => "{cell}"))
   expect cells.filter(cell => cell != ".").sorted()
-    == noted.map(word => yard_word(word) + if is_irregular(word) { "*" } else { "" }).sorted()
+    == noted.map(word => @yard_word(word) + if @is_irregular(word) { "*" } else { "" }).sorted()
 }
 
 type Form = coined | yard
@@ -117,34 +121,41 @@ table Mumble   | line: Str {
   silence      | ""
 }
 
-fn spelled(word: Word, form: Form) -> Text {
-  if form == :coined { coinage(word) } else { yard_word(word) }
+fn Model.spelled(self, word: Word, form: Form) -> Text {
+  if form == :coined { @coinage(word) } else { @yard_word(word) }
 }
 
-fn answer(job: Job, choice: u8) -> Str { answers_to(job)[choice % answers_to(job).size].0 }
+fn Model.answer(self, job: Job, choice: u8) -> Text {
+  (listed, _) = answers_to(job)[choice % answers_to(job).size]
+  word = all_words().first_where(word => phrasebook.coinage(word) == listed) else panic("unlisted")
+  @coinage(word)
+}
 
-fn Move.line(self, job: Job) -> Text {
-  match self {
-    :say(word, form) => spelled(word, form)
-    :say_irregular(irregular, form) => spelled(irregular.word(), form)
-    :say_answer(other, choice) => answer(other, choice)
-    :solve(choice) => answer(job, choice)
-    :split(word, form) => "split {spelled(word, form)}"
-    :split_answer => "split {answer(job, 0)}"
+fn Model.line(self, move: Move, job: Job) -> Text {
+  match move {
+    :say(word, form) => @spelled(word, form)
+    :say_irregular(irregular, form) => @spelled(irregular.word(), form)
+    :say_answer(other, choice) => @answer(other, choice)
+    :solve(choice) => @answer(job, choice)
+    :split(word, form) => "split {@spelled(word, form)}"
+    :split_answer => "split {@answer(job, 0)}"
     :aside(aside) => aside.name
     :mumble(mumble) => mumble.line
   }
 }
 
 // Makes the moves, and then finishes whichever jobs are left.
-fn play(moves: [Move]) {
-  var session = Session.new(), model = Model {}, reply = ""
+fn play(yard: Yard, moves: [Move]) {
+  var session = Session.new(yard)
+  var model = Model { spellings: phrasebook.spellings_in(yard) }
+  var reply = ""
   model.overhear()
   model.expect_state(session)
   for move in moves + List.filled(Job.all.size, Move.solve(0)) {
     job = model.job() else break
-    line = move.line(job)
-    said = all_words().first_where(word => line == coinage(word) or line == yard_word(word))
+    line = model.line(move, job)
+    said =
+      all_words().first_where(word => line == model.coinage(word) or line == model.yard_word(word))
     news = if said is some(word) { model.say(word) } else { News {} }
     reply = session.respond(line)
     expect reply.lines().all(row => row.size <= 78)
@@ -154,14 +165,19 @@ fn play(moves: [Move]) {
 
   // The ending lists what was adopted, oldest first.
   (_, some(ending)) = reply.cut_text("the yard wall:") else panic("the game didn't end")
-  expect entries(ending) == model.adopted.map(word => "{yard_word(word)} {sense(word).gloss}")
+  expect entries(ending) == model.adopted.map(word => "{model.yard_word(word)} {sense(word).gloss}")
 }
 
 test "the screen agrees with a plain model of the game" (start: Job, moves: List<Move>) {
-  play(List.filled(Int(start), Move.solve(0)) + moves)
+  play(1, List.filled(Int(start), Move.solve(0)) + moves)
+}
+
+test "the screen agrees with the model in any yard" (yard: Yard, start: Job, moves: List<Move>) {
+  play(yard, List.filled(Int(start), Move.solve(0)) + moves)
 }
 
 test "a player can say every word in the language, and the ship is still launched" {
   words = all_words().filter(word => not finishes(:launch, word))
-  play(words.map(word => Move.say(word, :coined)) + words.map(word => Move.say(word, :yard)))
+  yard = each(1, 2, 3, 4, 999)
+  play(yard, words.map(word => Move.say(word, :coined)) + words.map(word => Move.say(word, :yard)))
 }

@@ -1,8 +1,9 @@
-// The language and the jobs' answers, written out by hand. Tests take their spellings from here, so
-// don't work any of this out from the grammar, the lexicon or the scripts that it checks.
+// Yard 1's language and the jobs' answers, written out by hand. Tests take their spellings from
+// here, so don't work any of this out from the grammar, the lexicon or the scripts that it checks.
 import ./jobs { Job }
 import ./lexicon { Idea, Word }
 import ./senses
+import ./yards { Yard }
 
 pub table root_of(idea: Idea) -> Str {
   :strike => "dbk"
@@ -89,6 +90,41 @@ table overheard_at(job: Job) -> Str {
 
 pub fn finishes(job: Job, word: Word) -> Bool {
   answers_to(job).any(((answer, _)) => answer == coinage(word))
+}
+
+// A word as the rules make it, and as the yard says it.
+pub data Spelling { coined: Text, said: Text }
+
+// Another yard's pieces have to come from its language, but they're put together here.
+pub fn spellings_in(yard: Yard) -> Map<Word, Spelling> {
+  language = yards.language_of(yard)
+  Map.of(lexicon.all_words(), word => {
+    if yard == 1 {
+      return (word, Spelling { coined: coinage(word), said: yard_word(word) })
+    }
+
+    root = language.root(word.idea)
+    frame = language.grammar.frames[Int(word.pattern.shape)]
+    start = frame.prefix + [root.first, frame.first_vowel, root.middle].utf8_lossy()
+    end = [frame.second_vowel, root.last].utf8_lossy() + frame.suffix
+    coined = match (word.pattern.is_causing, language.grammar.mark) {
+      (false, _) => "{start}{end}"
+      (true, :doubling) => "{start}{Char(root.middle)}{end}"
+      (true, :in_front(syllable)) => "{syllable}{start}{end}"
+      (true, :at_end(syllable)) => "{start}{end}{syllable}"
+    }
+
+    said: Text = match yard_word(word) {
+      "smidja" => language.irregular_form(:forge)
+      "tavu" => language.irregular_form(:lantern)
+      "bruna" => language.irregular_form(:cook)
+      "nau" => language.irregular_form(:ship)
+      "usta" => language.irregular_form(:shipwright)
+      else => coined
+    }
+
+    (word, Spelling { coined, said })
+  })
 }
 
 test "the lexicon spells every word as the phrasebook does" {

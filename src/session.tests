@@ -1,7 +1,7 @@
 import unicode
 import ./jobs { Job }
 import ./lexicon { Irregular }
-import ./phrasebook { coinage, finishes, yard_word }
+import ./phrasebook { Spelling, coinage, finishes, yard_word }
 import ./screen { paragraphs, unwrapped }
 import ./senses { sense }
 
@@ -226,4 +226,60 @@ test "the launch ends by naming the next yard" {
   expect paragraphs(reply).last()
     == "Every yard on this coast has a language of its own. "
       + "For the next one, start the game with --yard {next}."
+}
+
+test "in every yard, each word is brought, split and corrected in the yard's own words" {
+  set_time_limit(120s)
+  first = each(1, 251, 501, 751)
+  for yard in first..min(first + 250, 1000) {
+    var session = Session.new(yard)
+    for word, spelling in phrasebook.spellings_in(yard) {
+      Spelling { coined, said } = spelling
+      split = session.respond("split {coined}")
+      expect split.contains("root {session.game.language.root(word.idea).dashed()}:")
+      expect split.contains(": {word.pattern.name()}\n") and fits_the_screen(split)
+
+      reply = session.respond(coined)
+      expect unwrapped(reply).lower_ascii().contains("{sense(word).gloss}.\"")
+      expect unwrapped(reply).contains("but we say {said}.") == (said != coined)
+      expect fits_the_screen(reply)
+    }
+
+    expect fits_the_screen(session.respond("grid") + session.respond("words"))
+  }
+}
+
+test "in every yard, the first two hints keep the answer back, and the last one finishes the job" {
+  set_time_limit(120s)
+  for yard in 1..=999 {
+    spellings = phrasebook.spellings_in(yard)
+    var session = Session.new(yard)
+    for job in Job.all {
+      expect session.game.job() == job
+      hints = [session.respond("hint"), session.respond("hint"), session.respond("hint")]
+      expect hints.all(hint => fits_the_screen(hint))
+
+      early = hints[..2].join("").lower_ascii()
+      clues = unicode.split_where(early, c => not unicode.is_letter(c))
+      for answer in job.script().answers {
+        spelling = spellings.get(answer.word) else panic("every word has a spelling")
+        expect not clues.has(spelling.coined) and not clues.has(spelling.said)
+      }
+
+      _ = session.respond(hints[2].words().last() else panic("no hint"))
+    }
+
+    expect session.is_over
+  }
+}
+
+test "another yard's word is judged by this yard's roots and patterns" {
+  var session = Session.new(each(2, 3, 4))
+  was = copy session.game
+  for _, spelling in phrasebook.spellings_in(1) {
+    reply = session.reply(spelling.said)
+    expect ["shrugs", "isn't in any pattern", "isn't a root"].any(phrase => reply.contains(phrase))
+  }
+
+  expect session.game == was
 }
