@@ -1,4 +1,6 @@
 // The rules of the languages, from NOTES.md. There are few enough yards to try every one.
+import codec
+import sha256
 import ./commands
 import ./grammar { Pattern, patterns }
 import ./lexicon { Irregular, Word, all_words, causing, plain }
@@ -150,4 +152,14 @@ test "no word is offensive, apart from two in yard 1 that have always had \"ass\
   }
 
   expect found == ["1 hassak", "1 mihassuk"]
+}
+
+// Classes rely on a yard's number. If this fails, undo what changed the languages: it may have been
+// src/yards.stet, src/taboo.stet or a new release of `random`.
+test "every yard has the language that it has always had" {
+  set_time_limit(120s)
+  var hash = sha256.Sha256.new()
+  for yard in 1..=999 { hash.add("{words_of(language_of(yard)).join(" ")}\n") }
+  expect codec.hex(hash.digest())
+    == "93125bffd89ade4781cb4c64d1be12ea83f3517f33041677af0aa23b5c8dc3ad"
 }

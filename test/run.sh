@@ -23,3 +23,23 @@ expect_text 'You have given the yard 5 of the 31 words'
   play_to_the_end
 } | "$PROGRAM" > out
 expect_text 'You have given the yard 5 of the 31 words'
+
+# The built program has the language that yard 999 has always had. A root is heard past 20 MB
+# of endings.
+{
+  printf bazuh
+  yes ojed | head -n 5000000 | tr -d '\n'
+  printf '\n'
+  printf '%s\n' bazuh remoked falages nevirihoj fasaretoj fasatemoj taguloj sevohed sahuvoj bavul \
+    fasatemoj hekovedoj netivikoj
+} | "$PROGRAM" --yard 999 > out
+expect_text 'This is yard 999,'
+expect_text 'I hear b-z-h in that'
+expect_text 'the game with --yard 1.'
+
+status=0
+"$PROGRAM" --yard 1000 < /dev/null > out 2> err || status=$?
+if [ "$status" != 2 ] || [ -s out ] || ! grep -q yard err; then
+  echo "--yard 1000 exited with $status: $(cat out err)"
+  exit 1
+fi
