@@ -104,6 +104,15 @@ pub fn Game.say(edit self, letters: [u8]) -> Turn? {
       and @adopted == if turn.is_newly_adopted { old @adopted + [turn.word] } else { old @adopted }
   }
 
+  prove every word: Word {
+    if letters == @language.regular_form(word) or letters == @language.yard_form(word) {
+      @language.recognize(letters).word() == word
+    }
+  } by {
+    lexicon.every_coinage_is_recognized(@language, word)
+    lexicon.the_yard_understands_itself(@language, word)
+  }
+
   reading = @language.recognize(letters)
   word = try reading.word()
   correction = if reading is :regular(_) { word.irregular() } else { none }

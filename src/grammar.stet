@@ -25,11 +25,14 @@ pub fn Pattern.name(self) -> Text {
 
 pub data Parts { root: Root, pattern: Pattern }
 
+// A word has at most ten letters, and its root and vowels take five.
+pub type Affix = Text where it.size <= 5
+
 // What a shape weaves around a root.
-pub data Frame { prefix: Text = "", first_vowel: u8, second_vowel: u8, suffix: Text = "" }
+pub data Frame { prefix: Affix = "", first_vowel: u8, second_vowel: u8, suffix: Affix = "" }
 
 // How causing is marked: by doubling the middle consonant, or by a syllable outside the whole word.
-pub type Mark = doubling | in_front(Text) | at_end(Text)
+pub type Mark = doubling | in_front(Affix) | at_end(Affix)
 
 // One yard's patterns. The frames are in the order of the shapes.
 pub data Grammar { frames: [Frame; 4], mark: Mark }
@@ -77,6 +80,10 @@ fn outline(letters: [u8]) -> List<u8> {
 // Returns the root and pattern that make these letters, or none if no root and pattern do.
 pub fn Grammar.take_apart(self, letters: [u8]) -> Parts? {
   claim if result is some(parts) { @weave(parts) == letters }
+  claim match result {
+    some(parts) => @fit(letters, parts.pattern) == parts
+    none => every pattern: Pattern { @fit(letters, pattern) is none }
+  }
 
   for pattern in patterns {
     if @fit(letters, pattern) is some(parts) { return parts }
@@ -105,4 +112,20 @@ pub proof fn every_regular_word_comes_apart(grammar: Grammar, parts: Parts) {
   require grammar.is_clear()
 
   claim grammar.take_apart(grammar.weave(parts)) == parts
+
+  a_word_fits_its_pattern(grammar, parts)
+  if grammar.take_apart(grammar.weave(parts)) is some(found) {
+    the_root_leaves_the_outline_alone(grammar, parts)
+    the_root_leaves_the_outline_alone(grammar, found)
+    prove patterns.has(found.pattern) and patterns.has(parts.pattern)
+    prove found.pattern == parts.pattern
+  }
+}
+
+proof fn a_word_fits_its_pattern(grammar: Grammar, parts: Parts) {
+  claim grammar.fit(grammar.weave(parts), parts.pattern) == parts
+}
+
+proof fn the_root_leaves_the_outline_alone(grammar: Grammar, parts: Parts) {
+  claim outline(grammar.weave(parts)) == outline(grammar.template(parts.pattern))
 }

@@ -160,6 +160,8 @@ pub fn Language.idea_heard_in(self, letters: [u8]) -> Idea? {
 
 pub proof fn every_coinage_is_recognized(language: Language, word: Word) {
   claim language.recognize(language.regular_form(word)) == :regular(word)
+
+  grammar.every_regular_word_comes_apart(language.grammar, language.parts(word))
 }
 
 // A well-built word on any other root is never taken for one of the yard's, and keeps its pattern.
@@ -167,10 +169,14 @@ pub proof fn a_strange_root_is_not_guessed_at(language: Language, parts: Parts) 
   require every idea: Idea { language.root(idea) != parts.root }
 
   claim language.recognize(language.grammar.weave(parts)) == :unknown_root(parts)
+
+  grammar.every_regular_word_comes_apart(language.grammar, parts)
 }
 
 pub proof fn the_yard_understands_itself(language: Language, word: Word) {
   claim language.recognize(language.yard_form(word)).word() == word
+
+  every_coinage_is_recognized(language, word)
 }
 
 pub proof fn no_word_means_two_things(language: Language, a: Word, b: Word) {
@@ -181,7 +187,10 @@ pub proof fn no_word_means_two_things(language: Language, a: Word, b: Word) {
   claim language.regular_form(a) != language.regular_form(b)
 
   // Letters that are recognized as one word can't also be recognized as another.
+  every_coinage_is_recognized(language, a)
   every_coinage_is_recognized(language, b)
+  the_yard_understands_itself(language, a)
+  the_yard_understands_itself(language, b)
 }
 
 pub proof fn an_irregular_word_has_one_form(language: Language, irregular: Irregular) {

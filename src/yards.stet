@@ -3,7 +3,7 @@
 // Classes share a yard by its number. Any change to what's drawn here, or to the order of drawing,
 // changes the languages, so src/yards.tests pins them all.
 import random { Rng }
-import ./grammar { Consonant, Frame, Grammar, Mark, Parts, Root, Shape }
+import ./grammar { Affix, Consonant, Frame, Grammar, Mark, Parts, Root, Shape }
 import ./lexicon { Idea, Language }
 import ./taboo
 
@@ -98,11 +98,11 @@ fn draw_vowels(edit rng: Rng) -> Frame {
 }
 
 // A prefix ends with its vowel and an ending starts with it, so consonants never pile up.
-fn draw_prefix(edit rng: Rng, edit pool: List<Consonant>) -> Text? {
+fn draw_prefix(edit rng: Rng, edit pool: List<Consonant>) -> Affix? {
   "{Char(try pool.pop())}{Char(draw_vowel(edit rng))}"
 }
 
-fn draw_ending(edit rng: Rng, edit pool: List<Consonant>) -> Text? {
+fn draw_ending(edit rng: Rng, edit pool: List<Consonant>) -> Affix? {
   "{Char(draw_vowel(edit rng))}{Char(try pool.pop())}"
 }
 
