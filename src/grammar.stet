@@ -113,17 +113,13 @@ pub proof fn every_regular_word_comes_apart(grammar: Grammar, parts: Parts) {
 
   claim grammar.take_apart(grammar.weave(parts)) == parts
 
-  a_word_fits_its_pattern(grammar, parts)
   if grammar.take_apart(grammar.weave(parts)) is some(found) {
+    // Both patterns have the word's outline, and a clear grammar has only one that does.
     the_root_leaves_the_outline_alone(grammar, parts)
     the_root_leaves_the_outline_alone(grammar, found)
     prove patterns.has(found.pattern) and patterns.has(parts.pattern)
     prove found.pattern == parts.pattern
   }
-}
-
-proof fn a_word_fits_its_pattern(grammar: Grammar, parts: Parts) {
-  claim grammar.fit(grammar.weave(parts), parts.pattern) == parts
 }
 
 proof fn the_root_leaves_the_outline_alone(grammar: Grammar, parts: Parts) {

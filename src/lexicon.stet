@@ -189,8 +189,6 @@ pub proof fn no_word_means_two_things(language: Language, a: Word, b: Word) {
   // Letters that are recognized as one word can't also be recognized as another.
   every_coinage_is_recognized(language, a)
   every_coinage_is_recognized(language, b)
-  the_yard_understands_itself(language, a)
-  the_yard_understands_itself(language, b)
 }
 
 pub proof fn an_irregular_word_has_one_form(language: Language, irregular: Irregular) {
