@@ -21,7 +21,7 @@ They hold in all 999 yards.
 - All yards share the jobs, meanings and scenes, and which meanings are overheard, adopted and
   irregular. All that the game says uses the yard's own words, and describes its own mark of causing.
 - Giving `--yard` twice is an error, like a wrong number.
-- No two yards have the same language. A yard shares no word with yard 1 or with the yard before.
+- No two yards have the same language. Any other yard shares no word with yard 1 or with the yard before.
 - A root has three different consonants, and any two of a yard's roots differ in at least two places.
 - Action, doer, tool and place each have their own pair of vowels, and some have a prefix or an ending.
 - A yard marks causing in one way: a doubled middle consonant, a syllable before the whole word, or

@@ -6,9 +6,10 @@ shipwright brings you whatever they ought to mean. She corrects you where the ya
 irregular, and adopts your useful inventions. Thirteen jobs launch the ship.
 
     stet build
-    tmp/main
+    tmp/main            # yard 1
+    tmp/main --yard 7   # any yard from 1 to 999
 
-The first job lets you overhear *dabak* (to strike), *midabuk* (a mallet) and *kadar* (to cut), and
+In yard 1, the first job lets you overhear *dabak* (to strike), *midabuk* (a mallet) and *kadar* (to cut), and
 asks for a saw:
 
     mikadur
@@ -30,11 +31,24 @@ all 112 words bring something of their own. The yard is missing 31 of them.
 | `hint` | get a clue, then a bigger one, then the answer |
 | `help`, `quit` | list these commands, or leave |
 
+## Other yards
+Each of the 999 yards has the same jobs and meanings, and a language of its own: other roots, other
+patterns and other irregular words. It marks causing by doubling the middle consonant, by a syllable
+in front, or by one at the end. A number always gives the same language, so a class can share one.
+
+New words are checked against a short, fixed list of English slurs and obscenities, in
+src/taboo.stet. A rude word that isn't on it, or is rude in another language, could still turn up.
+Yard 1 is older than the list, and keeps *hassak* and *mihassuk*.
+
 ## What's proved
-Of the language:
+Of any yard's language:
 - Any three consonants, woven into any pattern, come apart into that same root and pattern.
 - No two words are spelled alike, in their regular or irregular forms.
-- An irregular word has one form.
+- An irregular word has one form, which fits none of the yard's patterns.
+
+These follow from a check that's run on every language as it's made: its patterns have their vowels
+in different arrangements, its roots differ, and its irregular words differ and fit no pattern. One
+that fails is drawn again. That every yard does get a language is only tested, for all 999.
 
 Of saying a word, at any point in any game:
 - Any of the yard's roots in any pattern is understood as that word. So is each irregular word. No
@@ -45,10 +59,11 @@ Of saying a word, at any point in any game:
   on. Every job has such an answer.
 - The notebook has all that the jobs so far list as overheard, and a turn adds only that and the
   word that was said. For each answer to the job in hand, it has regular words that show the root,
-  the shape and any doubling, and that aren't answers themselves.
+  the shape and any causing, and that aren't answers themselves.
 - A word that's marked as useful is adopted as soon as it's said, and only once. No other word is.
 
 Of a whole sitting:
+- It's played in the language of the yard that was asked for, and nothing that's typed changes that.
 - No finished job, noted word or adopted word is ever lost, whatever is typed.
 - A line that's read as a word says it once. No other line, including `split`, changes the jobs
   done, the notebook or the adopted words.
@@ -58,13 +73,26 @@ Of a whole sitting:
 - Nothing that's typed makes the program panic, short of using up the memory.
 
 The proofs stop short of the screen: what a reply says is only tested, and so is which command a
-line is read as. They take the tables of roots, patterns, irregular words, meanings and jobs as
-given.
+line is read as. They take the tables of meanings and jobs as given, and don't say which roots,
+patterns and irregular words a yard gets.
 
 ## What's only tested
+In every one of the 999 yards:
+- The language matches a recorded fingerprint, differs from all the others, and shares no word with
+  yard 1 or the yard before.
+- Its roots, patterns and irregular words keep the rules in NOTES.md. Every word can be typed, and
+  none is English that the game prints. None is on a second list of rude words, but for yard 1's two.
+- A learner who sees only the screen coins every answer without hints. The learner tries several
+  readings of the clues, and fails if they disagree.
+- Every regular word is split, understood and corrected in the yard's own words, within 78 columns.
+  If one wrong vowel puts it outside every pattern, its root is still heard.
+- The first two hints keep the answer back, and the last gives it.
+
+The command line is tested by examples, and the wording of each mark of causing in yards 2, 3 and 4.
+The generated games below are played in yard 1 and in a sample of others. The rest is tested in yard 1:
 - The spelling of all 112 words, and each job's answers, against a phrasebook written by hand.
-- Each job prints all that's overheard. A learner who sees only the screen coins every answer from
-  it without hints. No answer is given away by being overheard, or spelled in a job or a scene.
+- Each job prints all that's overheard. No answer is given away by being overheard, or spelled in a
+  job or a scene.
 - Each word, in either form and at every job, is answered with its meaning and brings just its own
   thing. Its correction is printed just when it's due.
 - `split` shows every regular word's root and pattern, and says that an irregular word has none.
@@ -79,9 +107,10 @@ of the jobs' answers and overheard words, and the history of each irregular word
 
 ## The code
 The language is in src/grammar.stet (patterns), src/lexicon.stet (roots and irregular words) and
-src/senses.stet (meanings). src/jobs.stet has the jobs, and src/game.stet the rules of play.
+src/senses.stet (meanings). Yard 1's is written out in the lexicon, and src/yards.stet draws the
+others. src/jobs.stet has the jobs, and src/game.stet the rules of play.
 src/session.stet turns each typed line into a reply, and only src/main.stet reads or prints.
 
 Beside each module's own tests, src/learner.tests and src/model.tests play whole games from the
-screen, and src/manners.tests tries what may be typed around a word. src/phrasebook.tests has the
-hand-written spellings and answers.
+screen, and src/manners.tests tries what may be typed around a word. src/phrasebook.tests has yard
+1's hand-written spellings and answers, and src/english.tests compares every yard with the prose.
