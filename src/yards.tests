@@ -2,8 +2,7 @@
 import codec
 import sha256
 import ./commands
-import ./grammar { Pattern, patterns }
-import ./lexicon { Irregular, Word, all_words, causing, plain }
+import ./lexicon { Irregular, all_words, causing }
 
 // Returns every regular word, and then every irregular one.
 fn words_of(language: Language) -> List<Text> {
@@ -41,6 +40,7 @@ test "every yard's roots, patterns and words keep the rules" {
     language = language_of(yard)
     expect_roots_apart(language)
     expect_own_patterns(language)
+    if yard > 1 { expect_plain_clues(language) }
     expect_true_irregulars(language)
     for word in words_of(language) { expect_sayable(word) }
     for word in all_words() {
@@ -66,6 +66,20 @@ fn expect_own_patterns(language: Language) {
   if language.grammar.mark is :in_front(syllable) | :at_end(syllable) {
     expect syllable.bytes.count(is_vowel) == 1
   }
+}
+
+fn expect_plain_clues(language: Language) {
+  Grammar { frames, mark } = language.grammar
+  var affixes = frames.map(frame => frame.prefix + frame.suffix).join("")
+  if mark is :in_front(syllable) | :at_end(syllable) { affixes.add(syllable) }
+  for letter in affixes.bytes.filter(letter => not is_vowel(letter)) {
+    expect affixes.bytes.count(other => other == letter) == 1
+    expect not Idea.all.any(idea => language.root(idea).letters().has(letter))
+  }
+
+  if mark is :in_front(_) { expect frames[Int(Shape.place)].prefix == "" }
+  if mark is :at_end(_) { expect frames[Int(Shape.place)].suffix == "" }
+  expect language.root(:eat).middle != language.root(:burn).middle
 }
 
 fn expect_true_irregulars(language: Language) {
