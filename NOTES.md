@@ -1,12 +1,12 @@
 # Notes
 
 ## Open questions
-- Should yard 1 be held to the list of rude words? Its `hassak` (to dry something) and `mihassuk`
-  (a mop) contain "ass", which is on the list. For now they stay, since yard 1 has to keep its
-  language. No other yard has such a word.
+- Is it all right that a later start prints two things that the ticket doesn't give? Rule 5 needs
+  them, since the earlier stories aren't told. The opening says that `words` lists the earlier jobs'
+  words, and the rudder says where the nails came from. Both are under "Starting at a later job".
 
 ## Rules that must always hold
-They hold in all 999 yards.
+They hold in all 999 yards, whichever job the game starts at.
 1. I can take any regular word that the yard uses apart, and get the root and pattern that made it.
 2. If I put one of the yard's roots into a pattern, I'm understood, even if nobody has said it before.
 3. An irregular word has the same form from the start of the game to the end.
@@ -15,12 +15,14 @@ They hold in all 999 yards.
    overheard, so the ship can always be launched.
 6. Trying a word never costs me anything: no finished job, noted word or adopted word is lost.
 7. A yard's number always gives the same language, on any machine and whatever I type.
+8. The options that `quit` gives always bring me back to the job that I left, in the same language.
+9. A game without `--job` shows none of the text that's meant for a later start.
 
 ## Other rules
 ### Yards
 - All yards share the jobs, meanings and scenes, and which meanings are overheard, adopted and
   irregular. All that the game says uses the yard's own words, and describes its own mark of causing.
-- Giving `--yard` twice is an error, like a wrong number.
+- Giving `--yard` or `--job` twice is an error, like a wrong number.
 - No two yards have the same language. Any other yard shares no word with yard 1 or with the yard before.
 - A root has three different consonants, and any two of a yard's roots differ in at least two places.
 - Action, doer, tool and place each have their own pair of vowels, and some have a prefix or an ending.
@@ -36,7 +38,18 @@ They hold in all 999 yards.
 - A word has at most ten letters from a to z, and never three consonants or three vowels in a row.
   None is a command, "say", "please" or any other English word that the game prints.
 - From yard 2 on, no word contains anything on a short fixed list of slurs and obscenities, and no
-  root spells the consonants of one of the worst.
+  root spells the consonants of one of the worst. Yard 1 keeps `hassak` and `mihassuk`.
+
+### Starting at a later job
+- The earlier jobs count as done, so `ship` draws what they built. Their stories aren't told.
+- The words that are overheard at those jobs are in the notebook, for `words`, `grid` and the hints.
+  The opening says so, just before the job. Their answers aren't there, since nobody has said them.
+- The rudder asks for "the place where we got the nails". If the player hasn't met the forge's word,
+  one more paragraph says what kind of place that was, in English only.
+- If nothing has been adopted by the launch, the ending has "The ship sails on the evening tide." and
+  no list. The count and the last paragraph stay.
+- From job 2 on, `quit` adds a paragraph with the `--yard` and `--job` for the job in hand. It adds
+  none at job 1, and nor does the end of the input.
 
 ### Play
 - A game isn't saved. It ends at the launch, at `quit` or at the end of the input. `quit` doesn't ask
