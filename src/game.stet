@@ -34,11 +34,13 @@ pub spec fn nothing_is_lost(was: Game, now: Game) -> Bool {
 
 pub fn is_useful(word: Word) -> Bool { sense(word).standing == :useful }
 
-pub fn Game.new(take language: Language) -> Game {
+// The jobs before `start` count as done. Their words have been overheard, but none has been said.
+pub fn Game.new(take language: Language, start: Job = :keel) -> Game {
   claim identical(result.language, old language)
-  claim result.jobs_done == 0 and result.adopted.is_empty()
+  claim result.jobs_done == Int(start) and result.adopted.is_empty()
 
-  Game { language, notebook: Set.of(Job.all[0].overheard_words()) }
+  overheard = Job.all[..Int(start) + 1].flat_map(job => job.overheard_words())
+  Game { language, jobs_done: Int(start), notebook: Set.of(overheard) }
 }
 
 // Returns the job in hand, or none once the ship is launched.

@@ -145,11 +145,16 @@ fn Model.line(self, move: Move, job: Job) -> Text {
 }
 
 // Makes the moves, and then finishes whichever jobs are left.
-fn play(yard: Yard, moves: [Move]) {
-  var session = Session.new(yard)
+fn play(yard: Yard, moves: [Move], start: Job = :keel) {
+  var session = Session.new(yard, start)
   var model = Model { spellings: phrasebook.spellings_in(yard) }
   var reply = ""
   model.overhear()
+  while model.job() != start {
+    model.jobs_done += 1
+    model.overhear()
+  }
+
   model.expect_state(session)
   for move in moves + List.filled(Job.all.size, Move.solve(0)) {
     job = model.job() else break
@@ -164,7 +169,9 @@ fn play(yard: Yard, moves: [Move]) {
   }
 
   // The ending lists what was adopted, oldest first.
-  (_, some(ending)) = reply.cut_text("the yard wall:") else panic("the game didn't end")
+  wall = if model.adopted.is_empty() { "." } else { ", but your words stay on the yard wall:" }
+  (_, some(ending)) =
+    reply.cut_text("The ship sails on the evening tide{wall}\n") else panic("the game didn't end")
   expect entries(ending) == model.adopted.map(word => "{model.yard_word(word)} {sense(word).gloss}")
 }
 
@@ -174,6 +181,18 @@ test "the screen agrees with a plain model of the game" (start: Job, moves: List
 
 test "the screen agrees with the model in any yard" (yard: Yard, start: Job, moves: List<Move>) {
   play(yard, List.filled(Int(start), Move.solve(0)) + moves)
+}
+
+test "the screen agrees with the model after a later start" (
+  yard: Yard,
+  start: Job,
+  moves: List<Move>,
+) {
+  play(yard, moves, start)
+}
+
+test "from every job, the answers alone lead to the launch" {
+  play(each(1, 2, 3, 4), [], each(Job.all))
 }
 
 test "a player can say every word in the language, and the ship is still launched" {

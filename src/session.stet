@@ -2,6 +2,7 @@
 import ./commands
 import ./game { Game, Turn, nothing_is_lost }
 import ./hints
+import ./jobs { Job }
 import ./lexicon { Word }
 import ./notebook
 import ./page { Page }
@@ -21,10 +22,10 @@ pub type Session {
   claim every method { nothing_is_lost(old @game, @game) }
   claim every method { identical(@game.language, old @game.language) }
 
-pub fn Session.new(yard: Yard = 1) -> Session {
+pub fn Session.new(yard: Yard = 1, start: Job = :keel) -> Session {
   claim result.yard == yard and identical(result.game.language, yards.language_of(yard))
 
-  Session { yard, game: Game.new(yards.language_of(yard)) }
+  Session { yard, game: Game.new(yards.language_of(yard), start) }
 }
 
 pub fn Session.opening(self) -> Text {

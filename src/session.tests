@@ -1,5 +1,4 @@
 import unicode
-import ./jobs { Job }
 import ./lexicon { Irregular }
 import ./phrasebook { Spelling, coinage, finishes, yard_word }
 import ./screen { paragraphs, unwrapped }
@@ -282,4 +281,40 @@ test "another yard's word is judged by this yard's roots and patterns" {
   }
 
   expect session.game == was
+}
+
+test "a game that starts at the ribs has a keel, and no word of the player's" {
+  var session = Session.new(start: :ribs)
+  opening = unwrapped(session.opening())
+  expect opening.contains("--- 4 of 13: Ribs ---")
+  expect not ["oak trunk", "timber", "lunch"].any(story => opening.lower_ascii().contains(story))
+  expect session.reply("ship") == `========================= /\ /\ /\`
+  expect session.reply("words")
+    .ends_with("You have given the yard 0 of the 31 words that it was missing.")
+
+  reply = session.reply("gallav")
+  expect reply.contains("5 of 13: Planks") and not reply.contains("Later,")
+}
+
+test "a later start shows only its own job, and the ship as the earlier jobs left it" {
+  start = each(Job.all)
+  var started = Session.new(start: start), played = session_at(start)
+  opening = unwrapped(started.opening())
+  for job in Job.all {
+    expect opening.contains(job.script().setting) == (job == start)
+  }
+
+  expect opening.contains(played.reply("job"))
+  expect started.respond("ship") == played.respond("ship")
+}
+
+test "with nothing adopted, the ending has no list" {
+  var session = Session.new(start: :launch)
+  expect session.respond("pallam").ends_with(
+    "\n\n  The ship sails on the evening tide.\n\n"
+      + "  You have given the yard 0 of the 31 words that it was missing.\n\n"
+      + "  Every yard on this coast has a language of its own. For the next one, start\n"
+      + "  the game with --yard 2.\n\n"
+  )
+  expect session.is_over
 }

@@ -66,9 +66,14 @@ pub fn ending(edit page: Page, game: Game, yard: Yard) {
   page.paragraph(
     "The shipwright blows her nose. \"People think that they're made of wood,\" she says."
   )
-  page.paragraph("The ship sails on the evening tide, but your words stay on the yard wall:")
-  page.gap()
-  for word in game.adopted { page.entry(game.language.spell(word), sense(word).gloss) }
+  if game.adopted.is_empty() {
+    page.paragraph("The ship sails on the evening tide.")
+  } else {
+    page.paragraph("The ship sails on the evening tide, but your words stay on the yard wall:")
+    page.gap()
+    for word in game.adopted { page.entry(game.language.spell(word), sense(word).gloss) }
+  }
+
   tally(edit page, game)
   page.paragraph(
     "Every yard on this coast has a language of its own. For the next one, start the game with "
