@@ -16,6 +16,12 @@ pub type Job =
   | haul
   | launch
 
+// The player counts the jobs from 1.
+pub type JobNumber = Int where 1 <= it <= 13, "has to be from 1 to 13"
+
+pub fn Job.number(self) -> JobNumber { Int(self) + 1 }
+pub fn Job.numbered(number: JobNumber) -> Job { Job.all[number - 1] }
+
 // The prose never spells a word of the language. Each is a Word, so that the lexicon spells it.
 // Nor does it say that the yard lacks a word, since the player may have coined that one already.
 pub data Overheard { word: Word, occasion: Str }

@@ -43,6 +43,23 @@ test "--yard starts that yard, and yard 1 is the default" with scenarios {
   })
 }
 
+test "--job starts at that job, before or after --yard" with scenarios {
+  (args, yard, start) = each(
+    ("--job 1", 1, Job.keel),
+    ("--job 4", 1, Job.ribs),
+    ("--job 4 --yard 7", 7, Job.ribs),
+    ("--yard 7 --job 4", 7, Job.ribs),
+    ("--yard=999 --job=13", 999, Job.launch),
+  )
+  var session = Session.new(yard, start)
+  stdout = session.opening() + session.respond("words")
+
+  scenarios.run(main, autostart: false, () => {
+    result = run_command(args, input: "words\n")
+    expect result.exit_code == 0 and result.stderr == "" and result.stdout == stdout
+  })
+}
+
 test "a wrong number or an unknown argument gets a message, and starts no game" with scenarios {
   (args, named) = each(
     ("--yard 0", "yard"),
@@ -53,6 +70,16 @@ test "a wrong number or an unknown argument gets a message, and starts no game" 
     ("--yard 99999999999999999999", "yard"),
     ("--yard", "yard"),
     ("--yard 0 --yard 3", "yard"),
+    ("--job 0", "--job: has to be from 1 to 13"),
+    ("--job 14", "--job: has to be from 1 to 13"),
+    ("--job ribs", "job"),
+    ("--job -1", "job"),
+    ("--job 4.5", "job"),
+    ("--job 99999999999999999999", "job"),
+    ("--job", "job"),
+    ("--job 4 --job 4", "--job was given twice"),
+    ("--job 2 --yard 7 --job 3", "--job was given twice"),
+    ("--job 4 --yard 0", "yard"),
     ("--dock 7", "--dock"),
     ("7", "operands"),
     ("--yard 7 8", "operands"),
@@ -63,18 +90,21 @@ test "a wrong number or an unknown argument gets a message, and starts no game" 
   })
 }
 
-test "--help describes the option, and starts no game" with scenarios {
+test "--help describes the options, and starts no game" with scenarios {
   scenarios.run(main, autostart: false, () => {
     result = run_command("--help", input: "quit\n")
     expect result.exit_code == 0 and result.stderr == ""
     expect result.stdout.contains("--yard N") and result.stdout.contains("1 to 999")
+    expect result.stdout.contains("--job N") and result.stdout.contains("1 to 13")
     expect not result.stdout.contains("Keel")
   })
 }
 
-// The owner gave these two games, to the letter.
+// The owner gave these games, to the letter.
 const first_job: [u8] = embed "golden/first_job.txt"
 const launch: [u8] = embed "golden/launch.txt"
+const early_word: [u8] = embed "golden/early_word.txt"
+const two_jobs: [u8] = embed "golden/two_jobs.txt"
 
 test "yard 1 prints just what its owner asked for" with scenarios {
   (args, input, expected) = each(
@@ -85,6 +115,8 @@ test "yard 1 prints just what its owner asked for" with scenarios {
         + "miyaddul\npallam\n",
       launch,
     ),
+    ("--job 1", "torib\nship\nquit\n", early_word),
+    ("--job 1 --yard 1", "mikadur\ntorib\n", two_jobs),
   )
   scenarios.run(main, autostart: false, () => {
     result = run_command(args, input: input)

@@ -26,7 +26,7 @@ pub fn opening(edit page: Page, yard: Yard) {
 
 pub fn job(edit page: Page, language: Language, job: Job) {
   script = job.script()
-  page.heading("{Int(job) + 1} of {Job.all.size}: {capitalized(job.name)}")
+  page.heading("{job.number()} of {Job.all.size}: {capitalized(job.name)}")
   page.paragraph("{script.setting} You overhear:")
   page.gap()
   for overheard in script.overheard {
