@@ -105,8 +105,9 @@ const first_job: [u8] = embed "golden/first_job.txt"
 const launch: [u8] = embed "golden/launch.txt"
 const early_word: [u8] = embed "golden/early_word.txt"
 const two_jobs: [u8] = embed "golden/two_jobs.txt"
+const yard_7: [u8] = embed "golden/yard_7.txt"
 
-test "yard 1 prints just what its owner asked for" with scenarios {
+test "the game prints just what its owner asked for" with scenarios {
   (args, input, expected) = each(
     ("", "mikadar\nsplit husseka\nhint\nmikadur\nquit\n", first_job),
     (
@@ -117,9 +118,44 @@ test "yard 1 prints just what its owner asked for" with scenarios {
     ),
     ("--job 1", "torib\nship\nquit\n", early_word),
     ("--job 1 --yard 1", "mikadur\ntorib\n", two_jobs),
+    ("--yard 7", "rahazag\nlinaz\nkotos\nexit\n", yard_7),
   )
   scenarios.run(main, autostart: false, () => {
     result = run_command(args, input: input)
     expect result.exit_code == 0 and result.stdout == expected.utf8_lossy()
+  })
+}
+
+test "job 4 of yard 7 reads the same, whether it's reached or started at" with scenarios {
+  (_, some(rest)) = yard_7.cut_bytes("--- 4 of 13: Ribs") else panic("the ribs are reached")
+  ribs = rest.cut_bytes("\n\n\n").0.utf8_lossy()
+  scenarios.run(main, autostart: false, () => {
+    opening = run_command("--job 4 --yard 7").stdout
+    expect opening.contains("This is yard 7, which has a language of its own.")
+    expect opening.ends_with(
+      "--- 4 of 13: Ribs{ribs}\n\n  Type a word to say it, or type help.\n\n"
+    )
+  })
+}
+
+test "the options that quit gives lead back to the same job, in the same language" with scenarios {
+  yard = each(1, 7, 999)
+  language = yards.language_of(yard)
+  scenarios.run(main, autostart: false, () => {
+    // Each sitting does one job, and the next is started just as it says.
+    var args = "--yard {yard}", left = ""
+    for job in Job.all {
+      answer = language.spell(job.script().answers[0].word)
+      printed = run_command(args, input: "job\n{answer}\njob\nquit\n").stdout
+      replies = printed.split_text("\n\n\n").list()
+      if job != :keel { expect replies[1] == left }
+      (_, some(options)) = printed.cut_text("To go on from this job, start the game with ") else {
+        expect job == :launch and printed.contains("The ship sails on the evening tide.")
+        break
+      }
+
+      left = replies[3]
+      args = options.trim_end().trim_suffix(".")
+    }
   })
 }

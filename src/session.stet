@@ -63,7 +63,7 @@ pub fn Session.respond(edit self, line: [u8]) -> Text {
     :help => show_help(edit page)
     :quit => {
       @is_over = true
-      page.paragraph("The shipwright waves you off with a mallet. \"Come back with more words.\"")
+      story.farewell(edit page, @game, @yard)
     }
     :nothing => page.paragraph("The shipwright waits. Type a word to say it, or type help.")
     :too_many_words =>

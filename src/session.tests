@@ -294,6 +294,7 @@ test "a game that starts at the ribs has a keel, and no word of the player's" {
 
   reply = session.reply("gallav")
   expect reply.contains("5 of 13: Planks") and not reply.contains("Later,")
+  expect session.reply("quit").ends_with("start the game with --yard 1 --job 5.")
 }
 
 test "a later start shows only its own job, and the ship as the earlier jobs left it" {
@@ -317,4 +318,19 @@ test "with nothing adopted, the ending has no list" {
       + "  the game with --yard 2.\n\n"
   )
   expect session.is_over
+}
+
+test "in every yard, quit names the yard and the job in hand, from the second job on" {
+  set_time_limit(120s)
+  farewell = "\n  The shipwright waves you off with a mallet. \"Come back with more words.\"\n\n"
+  for yard in 1..=999 {
+    var session = Session.new(yard)
+    for index, job in Job.all {
+      way_back =
+        "  To go on from this job, start the game with --yard {yard} --job {index + 1}.\n\n"
+      var leaver = copy session
+      expect leaver.respond("quit") == if index == 0 { farewell } else { farewell + way_back }
+      _ = session.respond(session.game.language.yard_form(job.script().answers[0].word))
+    }
+  }
 }

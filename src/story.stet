@@ -1,4 +1,4 @@
-// What's told between the player's words: the opening, each job and the ending.
+// What's told between the player's words: the opening, each job, the farewell and the ending.
 import ./game { Game, is_useful }
 import ./jobs { Job }
 import ./lexicon { Language, Word }
@@ -60,6 +60,15 @@ pub fn tally(edit page: Page, game: Game) {
   page.paragraph(
     "You have given the yard {game.adopted.size} of the {missing} words that it was missing."
   )
+}
+
+pub fn farewell(edit page: Page, game: Game, yard: Yard) {
+  page.paragraph("The shipwright waves you off with a mallet. \"Come back with more words.\"")
+  if game.job() is some(job) and job != :keel {
+    page.paragraph(
+      "To go on from this job, start the game with --yard {yard} --job {job.number()}."
+    )
+  }
 }
 
 pub fn ending(edit page: Page, game: Game, yard: Yard) {

@@ -61,3 +61,5 @@
 
   The shipwright waves you off with a mallet. "Come back with more words."
 
+  To go on from this job, start the game with --yard 1 --job 2.
+
