@@ -40,6 +40,14 @@ fn everything_printed(yard: Yard) -> Text {
     printed.add(session.respond(language.regular_form(job.script().answers[0].word)))
   }
 
+  // A later start has some text of its own.
+  for job in Job.all {
+    var later = Session.new(yard, job)
+    printed.add(
+      later.opening() + later.respond(language.regular_form(job.script().answers[0].word))
+    )
+  }
+
   printed
 }
 

@@ -21,6 +21,17 @@ fn clues_in(reply: Str) -> List<Clue> {
   })
 }
 
+// Returns the words in the reply to `words`. An irregular one has a remark, so it's left out.
+fn clues_listed(reply: Str) -> List<Clue> {
+  entries(reply).filter_map(entry => {
+    (spelling, some(gloss)) = entry.cut(' ') else return none
+    Clue {
+      spelling,
+      meaning: try lexicon.all_words().first_where(word => sense(word).gloss == gloss),
+    }
+  })
+}
+
 fn spelling_of(word: Word, clues: [Clue]) -> Text? {
   clues.first_where(clue => clue.meaning == word)?.spelling
 }
@@ -117,10 +128,13 @@ fn coin(wanted: Word, clues: [Clue]) -> Text? {
 // A player, with the last reply and all the clues so far.
 data Learner { session: Session, reply: Text, clues: List<Clue> }
 
-fn Learner.new(yard: Yard) -> Learner {
-  session = Session.new(yard)
+// The learner only looks in the notebook if the opening says to.
+fn Learner.new(yard: Yard, start: Job = :keel) -> Learner {
+  var session = Session.new(yard, start)
   reply = session.opening()
-  Learner { clues: clues_in(reply), reply, session }
+  is_told = unwrapped(reply).contains("type words.")
+  clues = if is_told { clues_listed(session.respond("words")) } else { clues_in(reply) }
+  Learner { clues, reply, session }
 }
 
 fn Learner.say(edit self, line: Str) -> Text {
@@ -140,21 +154,36 @@ fn Learner.work(edit self, from: Job, until: Job) {
   for job in Job.all[Int(from)..Int(until)] { _ = @say(@coinage(job.script().answers[0].word)) }
 }
 
+fn expect_every_answer_coined(yard: Yard, start: Job) {
+  var learner = Learner.new(yard, start)
+  for job in Job.all[Int(start)..] {
+    expect unwrapped(learner.reply).contains(job.script().request)
+    asked = copy learner
+    for answer in job.script().answers {
+      learner = copy asked
+      expect learner.say(learner.coinage(answer.word)).contains(answer.outcome)
+    }
+  }
+
+  expect learner.session.is_over
+}
+
 test "in every yard, a learner coins every answer from the screen alone, and launches the ship" {
   set_time_limit(120s)
   first = each(1, 251, 501, 751)
-  for yard in first..min(first + 250, 1000) {
-    var learner = Learner.new(yard)
-    for job in Job.all {
-      expect unwrapped(learner.reply).contains(job.script().request)
-      start = copy learner
-      for answer in job.script().answers {
-        learner = copy start
-        expect learner.say(learner.coinage(answer.word)).contains(answer.outcome)
-      }
-    }
+  for yard in first..min(first + 250, 1000) { expect_every_answer_coined(yard, :keel) }
+}
 
-    expect learner.session.is_over
+test "a learner can start at any job" {
+  expect_every_answer_coined(each(1, 2, 3, 4), each(Job.all))
+}
+
+test "in every yard, a learner can start at a later job" {
+  set_time_limit(120s)
+  first = each(1, 251, 501, 751)
+  for yard in first..min(first + 250, 1000) {
+    // The mark of causing goes by the yard's number modulo 3, so each mark meets each job.
+    expect_every_answer_coined(yard, Job.all[1 + yard / 3 % 12])
   }
 }
 

@@ -31,6 +31,10 @@ pub fn Session.new(yard: Yard = 1, start: Job = :keel) -> Session {
 pub fn Session.opening(self) -> Text {
   var page = Page.new()
   story.opening(edit page, @yard)
+  if @game.jobs_done > 0 {
+    page.paragraph("To see all that you've overheard at the jobs so far, type words.")
+  }
+
   @show_job(edit page)
   page.paragraph("Type a word to say it, or type help.")
   page.finish()
