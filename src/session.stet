@@ -109,7 +109,7 @@ fn Session.echo_adopted_word(edit self, edit page: Page, turn: Turn) {
 }
 
 fn Session.show_job(self, edit page: Page) {
-  if @game.job() is some(job) { story.job(edit page, @game.language, job) }
+  if @game.job() is some(job) { story.job(edit page, @game, job) }
 }
 
 fn Session.show_ship(self, edit page: Page) {

@@ -334,3 +334,29 @@ test "in every yard, quit names the yard and the job in hand, from the second jo
     }
   }
 }
+
+const reminder = "(The nails came from a forge: a place for making something burn.)"
+
+test "the rudder says where the nails came from, if the game started after them" {
+  start = each(Job.all)
+  var session = Session.new(start: start)
+  var reply = unwrapped(session.opening())
+  for job in Job.all[Int(start)..] {
+    is_due = job == :rudder and Int(start) > Int(Job.nails)
+    for shown in [reply, session.reply("job")] {
+      expect shown.contains(reminder) == is_due
+      if is_due {
+        expect not shown.contains("smidja") and not shown.contains("ruggeza")
+      }
+    }
+
+    reply = session.reply(walkthrough[Int(job)])
+  }
+}
+
+test "the rudder doesn't explain the forge to a player who has asked for one" {
+  var session = Session.new(start: :rest)
+  expect session.reply("ruggeza").contains("we say smidja")
+  reply = session.reply("misanuz")
+  expect reply.contains("11 of 13: Rudder") and not reply.contains(reminder)
+}

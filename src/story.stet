@@ -1,9 +1,9 @@
 // What's told between the player's words: the opening, each job, the farewell and the ending.
 import ./game { Game, is_useful }
 import ./jobs { Job }
-import ./lexicon { Language, Word }
+import ./lexicon { Irregular, Language, Word }
 import ./page { Page }
-import ./senses { sense }
+import ./senses { literal_meaning, sense }
 import ./shipwright { capitalized }
 import ./yards { Yard }
 
@@ -24,7 +24,7 @@ pub fn opening(edit page: Page, yard: Yard) {
   )
 }
 
-pub fn job(edit page: Page, language: Language, job: Job) {
+pub fn job(edit page: Page, game: Game, job: Job) {
   script = job.script()
   page.heading("{job.number()} of {Job.all.size}: {capitalized(job.name)}")
   page.paragraph("{script.setting} You overhear:")
@@ -32,10 +32,17 @@ pub fn job(edit page: Page, language: Language, job: Job) {
   for overheard in script.overheard {
     word = overheard.word
     remark = if word.irregular() is none { "" } else { " (The word is irregular.)" }
-    page.entry(language.spell(word), "{sense(word).gloss}. {overheard.occasion}{remark}")
+    page.entry(game.language.spell(word), "{sense(word).gloss}. {overheard.occasion}{remark}")
   }
 
   page.paragraph("\"{script.request}\"")
+
+  // Only the nails' story says what the rudder is asking for, and a later start may have skipped
+  // it.
+  forge = Irregular.forge.word()
+  if job == :rudder and not game.notebook.has(forge) {
+    page.paragraph("(The nails came from {sense(forge).gloss}: {literal_meaning(forge)}.)")
+  }
 }
 
 // Shows the crew using a word that the player invented.
