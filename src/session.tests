@@ -248,28 +248,34 @@ test "in every yard, each word is brought, split and corrected in the yard's own
   }
 }
 
-test "in every yard, the first two hints keep the answer back, and the last one finishes the job" {
-  set_time_limit(120s)
-  for yard in 1..=999 {
-    spellings = phrasebook.spellings_in(yard)
-    var session = Session.new(yard)
-    for job in Job.all {
-      expect session.game.job() == job
-      hints = [session.respond("hint"), session.respond("hint"), session.respond("hint")]
-      expect hints.all(hint => fits_the_screen(hint))
+fn expect_fair_hints(yard: Yard, start: Job) {
+  spellings = phrasebook.spellings_in(yard)
+  var session = Session.new(yard, start)
+  for job in Job.all[Int(start)..] {
+    expect session.game.job() == job
+    hints = [session.respond("hint"), session.respond("hint"), session.respond("hint")]
+    expect hints.all(hint => fits_the_screen(hint))
 
-      early = hints[..2].join("").lower_ascii()
-      clues = unicode.split_where(early, c => not unicode.is_letter(c))
-      for answer in job.script().answers {
-        spelling = spellings.get(answer.word) else panic("every word has a spelling")
-        expect not clues.has(spelling.coined) and not clues.has(spelling.said)
-      }
-
-      _ = session.respond(hints[2].words().last() else panic("no hint"))
+    early = hints[..2].join("").lower_ascii()
+    clues = unicode.split_where(early, c => not unicode.is_letter(c))
+    for answer in job.script().answers {
+      spelling = spellings.get(answer.word) else panic("every word has a spelling")
+      expect not clues.has(spelling.coined) and not clues.has(spelling.said)
     }
 
-    expect session.is_over
+    _ = session.respond(hints[2].words().last() else panic("no hint"))
   }
+
+  expect session.is_over
+}
+
+test "in every yard, the first two hints keep the answer back, and the last one finishes the job" {
+  set_time_limit(120s)
+  for yard in 1..=999 { expect_fair_hints(yard, :keel) }
+}
+
+test "the hints are as fair after a later start" {
+  expect_fair_hints(each(1, 2, 3, 4), each(Job.all))
 }
 
 test "another yard's word is judged by this yard's roots and patterns" {

@@ -37,6 +37,14 @@ expect_text 'This is yard 999,'
 expect_text 'I hear b-z-h in that'
 expect_text 'the game with --yard 1.'
 
+# A game that starts at the last job has adopted nothing, however long it goes on.
+{
+  yes words | head -n 5000
+  printf '%s\n' pallam
+} | "$PROGRAM" --job 13 > out
+expect_text 'The ship sails on the evening tide.'
+expect_text 'the game with --yard 2.'
+
 status=0
 "$PROGRAM" --yard 1000 < /dev/null > out 2> err || status=$?
 if [ "$status" != 2 ] || [ -s out ] || ! grep -q yard err; then
