@@ -38,6 +38,9 @@ pub fn is_useful(word: Word) -> Bool { sense(word).standing == :useful }
 pub fn Game.new(take language: Language, start: Job = :keel) -> Game {
   claim identical(result.language, old language)
   claim result.jobs_done == Int(start) and result.adopted.is_empty()
+  claim every word in result.notebook {
+    Job.all[..Int(start) + 1].any(job => job.overheard_words().has(word))
+  }
 
   overheard = Job.all[..Int(start) + 1].flat_map(job => job.overheard_words())
   Game { language, jobs_done: Int(start), notebook: Set.of(overheard) }

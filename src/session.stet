@@ -22,10 +22,22 @@ pub type Session {
   claim every method { nothing_is_lost(old @game, @game) }
   claim every method { identical(@game.language, old @game.language) }
 
+  // The yard that `quit` names is always the one whose language is being spoken.
+  claim identical(@game.language, yards.language_of(@yard))
+
 pub fn Session.new(yard: Yard = 1, start: Job = :keel) -> Session {
   claim result.yard == yard and identical(result.game.language, yards.language_of(yard))
+  claim result.game.job() == start and result.game.adopted.is_empty() and not result.is_over
 
   Session { yard, game: Game.new(yards.language_of(yard), start) }
+}
+
+// However a sitting has gone, its yard and its job's number lead back to that job and language.
+pub proof fn the_options_lead_back(left: Session, job: Job) {
+  require left.game.job() == job
+
+  spec resumed = Session.new(left.yard, Job.numbered(job.number()))
+  claim resumed.game.job() == job and identical(resumed.game.language, left.game.language)
 }
 
 pub fn Session.opening(self) -> Text {
