@@ -118,6 +118,8 @@ pub proof fn every_regular_word_comes_apart(grammar: Grammar, parts: Parts) {
     the_root_leaves_the_outline_alone(grammar, parts)
     the_root_leaves_the_outline_alone(grammar, found)
     prove patterns.has(found.pattern) and patterns.has(parts.pattern)
+
+    // The outlines agree, and no two patterns share one.
     prove found.pattern == parts.pattern
   }
 }

@@ -28,6 +28,7 @@ pub type Session {
 pub fn Session.new(yard: Yard = 1, start: Job = :keel) -> Session {
   claim result.yard == yard and identical(result.game.language, yards.language_of(yard))
   claim result.game.job() == start and result.game.adopted.is_empty() and not result.is_over
+  claim identical(result.game, Game.new(yards.language_of(yard), start))
 
   Session { yard, game: Game.new(yards.language_of(yard), start) }
 }
