@@ -8,6 +8,7 @@ irregular, and adopts your useful inventions. Thirteen jobs launch the ship.
     stet build
     tmp/main            # yard 1
     tmp/main --yard 7   # any yard from 1 to 999
+    tmp/main --job 4    # any job from 1 to 13
 
 In yard 1, the first job lets you overhear *dabak* (to strike), *midabuk* (a mallet) and *kadar* (to cut), and
 asks for a saw:
@@ -40,6 +41,13 @@ New words are checked against a short, fixed list of English slurs and obsceniti
 src/taboo.stet. A rude word that isn't on it, or is rude in another language, could still turn up.
 Yard 1 is older than the list, and keeps *hassak* and *mihassuk*.
 
+## Starting at a later job
+Nothing is saved, but `--job N` starts at job N, in any yard. From job 2 on, `quit` tells you the
+options that lead back, such as `--yard 7 --job 4`. The earlier jobs count as done, and their stories
+aren't told again. `ship` draws what they built, and `words` lists what was overheard at them.
+
+Your inventions aren't carried over: each game starts with nothing said, and nothing adopted.
+
 ## What's proved
 Of any yard's language:
 - Any three consonants, woven into any pattern, come apart into that same root and pattern.
@@ -64,6 +72,10 @@ Of saying a word, at any point in any game:
 
 Of a whole sitting:
 - It's played in the language of the yard that was asked for, and nothing that's typed changes that.
+- It starts at the job that was asked for, with nothing adopted. The notebook has just what's listed
+  as overheard up to that job.
+- At any point, a new sitting with its yard and the number of the job in hand starts at that job, in
+  the same language. That `quit` prints those two numbers is only tested.
 - No finished job, noted word or adopted word is ever lost, whatever is typed.
 - A line that's read as a word says it once. No other line, including `split`, changes the jobs
   done, the notebook or the adopted words.
@@ -83,13 +95,17 @@ In every one of the 999 yards:
 - Its roots, patterns and irregular words keep the rules in NOTES.md. Every word can be typed, and
   none is English that the game prints. None is on a second list of rude words, but for yard 1's two.
 - A learner who sees only the screen coins every answer without hints. The learner tries several
-  readings of the clues, and fails if they disagree.
+  readings of the clues, and fails if they disagree. It's told which meaning a job wants. It plays
+  from job 1 and from one later job, and in yards 1 to 4 from every job.
 - Every regular word is split, understood and corrected in the yard's own words, within 78 columns.
   If one wrong vowel puts it outside every pattern, its root is still heard.
 - The first two hints keep the answer back, and the last gives it.
+- At every job but the first, `quit` gives the yard and that job's number.
 
 The command line is tested by examples, and the wording of each mark of causing in yards 2, 3 and 4.
-The generated games below are played in yard 1 and in a sample of others. The rest is tested in yard 1:
+Yards 1, 7 and 999 are played a job at a time, each from the options that the last `quit` gave.
+The generated games below are played in yard 1 and in a sample of others, from job 1 and from later
+ones. The rest is tested in yard 1:
 - The spelling of all 112 words, and each job's answers, against a phrasebook written by hand.
 - Each job prints all that's overheard. No answer is given away by being overheard, or spelled in a
   job or a scene.
@@ -100,6 +116,8 @@ The generated games below are played in yard 1 and in a sample of others. The re
   the ending match a plain model. The text keeps each irregular form and fits 78 columns.
 - Every word can be typed, with capitals, and no command hides one. No space, punctuation, emoji or
   "please" around a word changes what happens, and no letter, digit or accent is dropped from it.
+- A later start shows its own job alone, and the ship so far. If it skipped the nails, the rudder
+  says where they came from.
 - The hints, the nudges, the picture, and the replies to words that aren't understood.
 
 Whether a meaning or a scene suits its word is a matter of English. The tests only check the meanings
