@@ -61,32 +61,37 @@ that fails is drawn again. That every yard does get a language is only tested, f
 Of saying a word, at any point in any game:
 - Any of the yard's roots in any pattern is understood as that word. So is each irregular word. No
   other letters are taken for a word, and letters that aren't understood change nothing.
-- A word earns a correction just when it's said in another form than the yard's, and the correction
-  is the yard's form.
+- The regular form of an irregular word is corrected to the yard's form. No other word is corrected.
 - A word that's listed as an answer to the job in hand finishes it, and no other word moves the work
   on. Every job has such an answer.
-- The notebook has all that the jobs so far list as overheard, and a turn adds only that and the
-  word that was said. For each answer to the job in hand, it has regular words that show the root,
-  the shape and any causing, and that aren't answers themselves.
+- Your notebook, which `words` shows, has every word that's listed as overheard at the jobs so far.
+  The only others that it gains are the words that you say.
+- The notebook has clues to each answer to the job in hand: a word with its root, a word of its kind
+  (action, doer, tool or place), and a causing word if it needs one. They're regular, and don't
+  finish the job themselves. That they're enough to work out the answer is only tested.
 - A word that's marked as useful is adopted as soon as it's said, and only once. No other word is.
 
 Of a whole sitting:
 - It's played in the language of the yard that was asked for, and nothing that's typed changes that.
 - It starts at the job that was asked for, with nothing adopted. The notebook has just what's listed
   as overheard up to that job.
-- At any point, a new sitting with its yard and the number of the job in hand starts at that job, in
-  the same language. That `quit` prints those two numbers is only tested.
+- Wherever you stop, starting again with the same yard and the number of the job in hand brings you
+  back to that job, in the same language. That `quit` prints those two numbers is only tested.
 - No finished job, noted word or adopted word is ever lost, whatever is typed.
 - A line that's read as a word says it once. No other line, including `split`, changes the jobs
   done, the notebook or the adopted words.
-- From a line of ASCII, the letters that are said or split were typed in that line, case aside.
-- Every line that's read is answered, and the opening and each reply are written out whole. The
+- If a line is all ASCII, the word that's said or split is some part of that line, case aside.
+- No line that's read is skipped, and the opening and each reply are written out whole. The
   program goes on until `quit`, the launch or the end of the input, unless input or output fails.
 - Nothing that's typed makes the program panic, short of using up the memory.
 
-The proofs stop short of the screen: what a reply says is only tested, and so is which command a
-line is read as. They take the tables of meanings and jobs as given, and don't say which roots,
-patterns and irregular words a yard gets.
+The proofs leave these to the tests:
+- Reading what you type: the options, which command a line is, and which part of it is the word.
+- What a reply says on the screen.
+- That the game never hangs, whether it's making a language or answering a line.
+- The tables of meanings and jobs, and looking things up in them: which words answer a job, are
+  overheard, or are useful.
+- Which roots, patterns and irregular words a yard gets.
 
 ## What's only tested
 In every one of the 999 yards:
@@ -117,7 +122,7 @@ ones. The rest is tested in yard 1:
 - Every word can be typed, with capitals, and no command hides one. No space, punctuation, emoji or
   "please" around a word changes what happens, and no letter, digit or accent is dropped from it.
 - A later start shows its own job alone, and the ship so far. If it skipped the nails, the rudder
-  says where they came from.
+  says where they came from, unless the player has already said the word for a forge.
 - The hints, the nudges, the picture, and the replies to words that aren't understood.
 
 Whether a meaning or a scene suits its word is a matter of English. The tests only check the meanings
