@@ -37,3 +37,39 @@ Both are gaps that README.md or NOTES.md already names. Worst first.
    screen has tied the nails to the forge. NOTES.md says that it works this way. But a player who
    tried a word is told less than one who didn't, and has to guess from "iron pins" or take a hint,
    which strains rule 5.
+
+## 2027-01-09, at 2dd4516
+No bug found.
+
+### What was tried
+All of it was in the built program, and aimed at what the review above left out.
+- Play at a terminal: each reply comes before the next line is typed. Also Ctrl-D at and in the
+  middle of a line, Ctrl-C, suspending, resizing, backspace, an arrow key, pasting several lines,
+  non-blocking input, two idle minutes, and a line that arrives through a pipe a byte at a time.
+- Typing mistakes, in all 999 yards: every answer with one letter changed, dropped, doubled or
+  swapped, unless that made another of the yard's words. That's 3.7 million lines, and none was taken
+  for a word. Each that still fitted a pattern was told its unknown root. Of the rest, each that kept
+  its consonants was told its root, and none was told another word's.
+- Wandering, in all 999 yards: six random games each, from job 1 and from later jobs, with early,
+  repeated and irregular words among hints and commands. The jobs, corrections, hints, the crew's
+  echoes and the final wall matched a separate model. Each game gave the same text when run again
+  with another locale, time zone and `COLUMNS`.
+- Every yard's words, against about 100 more rude spellings.
+
+Seen, and not counted as a bug: where causing is a syllable, an early word can put the answer's
+letters inside the first hint. With `--yard 3 --job 7`, type `vusozar`, `gavofihar` and `hint`. The
+clue is `vusozar`, and the answer is `vusoz`. The clue is another word, and doesn't finish the job.
+
+### For the owner to decide
+Both questions above are still open. This adds to the first, a gap that README.md names.
+
+1. **Should a class have to type near-spellings of rude words?** They aren't confined to two yards.
+   - The same start of a racial slur: `negguvoh` is one of two answers at `--yard 589 --job 7`, and
+     she chalks it on the wall.
+   - Words that a job asks for: `fegotenib` (`--yard 300 --job 6`, where `fegoten` is overheard),
+     `topeniz` (`--yard 114 --job 3`, and chalked on the wall), `fuheritun` (`--yard 585 --job 13`)
+     and `bopusik` (`--yard 51 --job 2`).
+   - 73 words contain the Spanish `puta` or `puto`, such as `putom`, the only answer at
+     `--yard 78 --job 8`.
+
+   As before, replacing any of them changes that yard's language, which rule 7 says a number keeps.
