@@ -100,6 +100,13 @@ test "--help describes the options, and starts no game" with scenarios {
   })
 }
 
+fn expect_printed(args: Str, input: Str, expected: [u8]) {
+  scenarios.run(main, autostart: false, () => {
+    result = run_command(args, input: input)
+    expect result.exit_code == 0 and result.stdout == expected.utf8_lossy()
+  })
+}
+
 // The owner gave these games, to the letter.
 const first_job: [u8] = embed "golden/first_job.txt"
 const launch: [u8] = embed "golden/launch.txt"
@@ -120,10 +127,20 @@ test "the game prints just what its owner asked for" with scenarios {
     ("--job 1 --yard 1", "mikadur\ntorib\n", two_jobs),
     ("--yard 7", "rahazag\nlinaz\nkotos\nexit\n", yard_7),
   )
-  scenarios.run(main, autostart: false, () => {
-    result = run_command(args, input: input)
-    expect result.exit_code == 0 and result.stdout == expected.utf8_lossy()
-  })
+  expect_printed(args, input, expected)
+}
+
+const rudder_after_forge: [u8] = embed "golden/rudder_after_forge.txt"
+const rudder_again: [u8] = embed "golden/rudder_again.txt"
+const rudder_after_nails: [u8] = embed "golden/rudder_after_nails.txt"
+
+test "the rudder reads as its owner asked, after the forge's word has been said" with scenarios {
+  (args, input, expected) = each(
+    ("--job 7", "ruggeza\nvorrin\nzolif\nmitavvul\nsuneza\n", rudder_after_forge),
+    ("--job 10", "smidja\nsuneza\njob\nruggeza\n", rudder_again),
+    ("--job 6", "ruggeza\nvorrin\nzolif\nmitavvul\nsuneza\njob\n", rudder_after_nails),
+  )
+  expect_printed(args, input, expected)
 }
 
 test "job 4 of yard 7 reads the same, whether it's reached or started at" with scenarios {

@@ -360,9 +360,9 @@ test "the rudder says where the nails came from, if the game started after them"
   }
 }
 
-test "the rudder doesn't explain the forge to a player who has asked for one" {
+test "the rudder explains the nails even to a player who has asked for a forge" {
   var session = Session.new(start: :rest)
   expect session.reply("ruggeza").contains("we say smidja")
   reply = session.reply("misanuz")
-  expect reply.contains("11 of 13: Rudder") and not reply.contains(reminder)
+  expect reply.contains("11 of 13: Rudder") and reply.contains(reminder)
 }
