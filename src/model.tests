@@ -10,6 +10,7 @@ import ./yards { Yard }
 
 data Model {
   spellings: Map<Word, Spelling>,
+  skipped: List<Job> = [],  // the jobs whose stories the player never saw
   jobs_done: Size = 0,
   noted: List<Word> = [],
   adopted: List<Word> = [],
@@ -71,6 +72,13 @@ fn Model.expect_news(self, reply: Str, news: News) {
   }
 }
 
+// The rudder asks where the nails came from. A player who skipped them is told, and nobody else is.
+fn Model.expect_reminder(self, screen: Str) {
+  is_due = screen.contains("11 of 13: Rudder") and @skipped.has(:nails)
+  expect paragraphs(screen).has("(The nails came from a forge: a place for making something burn.)")
+    == is_due
+}
+
 // Looks at a copy of the session, so that looking can't affect the game that's being played.
 fn reply_to(session: Session, line: Str) -> Text {
   var onlooker = copy session
@@ -80,7 +88,9 @@ fn reply_to(session: Session, line: Str) -> Text {
 fn Model.expect_state(self, session: Session) {
   expect session.is_over == (@job() is none)
   if not session.is_over {
-    expect reply_to(session, "job").contains("- {@jobs_done + 1} of 13: ")
+    job = reply_to(session, "job")
+    expect job.contains("- {@jobs_done + 1} of 13: ")
+    @expect_reminder(job)
   }
 
   noted = all_words().filter(word => @noted.has(word))
@@ -150,11 +160,13 @@ fn play(yard: Yard, moves: [Move], start: Job = :keel) {
   var model = Model { spellings: phrasebook.spellings_in(yard) }
   var reply = ""
   model.overhear()
-  while model.job() != start {
+  while model.job() is some(earlier) and earlier != start {
+    model.skipped.push(earlier)
     model.jobs_done += 1
     model.overhear()
   }
 
+  model.expect_reminder(session.opening())
   model.expect_state(session)
   for move in moves + List.filled(Job.all.size, Move.solve(0)) {
     job = model.job() else break
@@ -165,6 +177,7 @@ fn play(yard: Yard, moves: [Move], start: Job = :keel) {
     reply = session.respond(line)
     expect reply.lines().all(row => row.size <= 78)
     model.expect_news(reply, news)
+    model.expect_reminder(reply)
     model.expect_state(session)
   }
 
@@ -199,4 +212,10 @@ test "a player can say every word in the language, and the ship is still launche
   words = all_words().filter(word => not finishes(:launch, word))
   yard = each(1, 2, 3, 4, 999)
   play(yard, words.map(word => Move.say(word, :coined)) + words.map(word => Move.say(word, :yard)))
+}
+
+test "from every job, a player can say every word that doesn't finish it, and then go on" {
+  start = each(Job.all)
+  words = all_words().filter(word => not finishes(start, word))
+  play(each(1, 2, 3), words.map(word => Move.say(word, :coined)), start)
 }
