@@ -1,10 +1,5 @@
 # Notes
 
-## Open questions
-- Is it all right that a later start prints two things that the ticket doesn't give? Rule 5 needs
-  them, since the earlier stories aren't told. The opening says that `words` lists the earlier jobs'
-  words, and the rudder says where the nails came from. Both are under "Starting at a later job".
-
 ## Rules that must always hold
 They hold in all 999 yards, whichever job the game starts at.
 1. I can take any regular word that the yard uses apart, and get the root and pattern that made it.
@@ -17,6 +12,8 @@ They hold in all 999 yards, whichever job the game starts at.
 7. A yard's number always gives the same language, on any machine and whatever I type.
 8. The options that `quit` gives always bring me back to the job that I left, in the same language.
 9. A game without `--job` shows none of the text that's meant for a later start.
+10. If I started after the nails, the rudder always tells me where they came from. If I didn't, it
+    never does.
 
 ## Other rules
 ### Yards
@@ -44,8 +41,8 @@ They hold in all 999 yards, whichever job the game starts at.
 - The earlier jobs count as done, so `ship` draws what they built. Their stories aren't told.
 - The words that are overheard at those jobs are in the notebook, for `words`, `grid` and the hints.
   The opening says so, just before the job. Their answers aren't there, since nobody has said them.
-- The rudder asks for "the place where we got the nails". If the player hasn't met the forge's word,
-  one more paragraph says what kind of place that was, in English only.
+- The rudder asks for "the place where we got the nails". In a game that started at job 7 or later,
+  one more paragraph says what kind of place that was, in English only. `job` shows it too.
 - If nothing has been adopted by the launch, the ending has "The ship sails on the evening tide." and
   no list. The count and the last paragraph stay.
 - From job 2 on, `quit` adds a paragraph with the `--yard` and `--job` for the job in hand. It adds

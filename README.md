@@ -45,6 +45,7 @@ Yard 1 is older than the list, and keeps *hassak* and *mihassuk*.
 Nothing is saved, but `--job N` starts at job N, in any yard. From job 2 on, `quit` tells you the
 options that lead back, such as `--yard 7 --job 4`. The earlier jobs count as done, and their stories
 aren't told again. `ship` draws what they built, and `words` lists what was overheard at them.
+If you start after the nails, the rudder tells you where they came from.
 
 Your inventions aren't carried over: each game starts with nothing said, and nothing adopted.
 
@@ -118,11 +119,11 @@ ones. The rest is tested in yard 1:
   thing. Its correction is printed just when it's due.
 - `split` shows every regular word's root and pattern, and says that an irregular word has none.
 - In generated games, the job in hand, the word list, the grid, the adoptions, the crew's echoes and
-  the ending match a plain model. The text keeps each irregular form and fits 78 columns.
+  the ending match a plain model. The text keeps each irregular form and fits 78 columns. Whatever
+  has been said, the rudder says where the nails came from just if the game started after them.
 - Every word can be typed, with capitals, and no command hides one. No space, punctuation, emoji or
   "please" around a word changes what happens, and no letter, digit or accent is dropped from it.
-- A later start shows its own job alone, and the ship so far. If it skipped the nails, the rudder
-  says where they came from, unless the player has already said the word for a forge.
+- A later start shows its own job alone, and the ship so far.
 - The hints, the nudges, the picture, and the replies to words that aren't understood.
 
 Whether a meaning or a scene suits its word is a matter of English. The tests only check the meanings

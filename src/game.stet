@@ -5,6 +5,7 @@ import ./senses { sense }
 
 pub type Game {
   pub readonly language: Language,
+  pub readonly start: Job,  // the stories of the jobs before this one were never told
   pub readonly jobs_done: Size = 0,
   pub readonly notebook: Set<Word> = Set(),  // every word that the player has overheard or said
   pub readonly adopted: List<Word> = [],  // the player's inventions that the yard took up, in order
@@ -26,6 +27,9 @@ pub type Game {
   // Nothing that's said changes the language, so an irregular word keeps its form.
   claim every method { identical(@language, old @language) }
 
+  // Nor does it change which stories were skipped.
+  claim every method { @start == old @start }
+
 pub spec fn nothing_is_lost(was: Game, now: Game) -> Bool {
   now.jobs_done >= was.jobs_done
     and now.notebook.has_all(was.notebook)
@@ -37,13 +41,13 @@ pub fn is_useful(word: Word) -> Bool { sense(word).standing == :useful }
 // The jobs before `start` count as done. Their words have been overheard, but none has been said.
 pub fn Game.new(take language: Language, start: Job = :keel) -> Game {
   claim identical(result.language, old language)
-  claim result.jobs_done == Int(start) and result.adopted.is_empty()
+  claim result.start == start and result.jobs_done == Int(start) and result.adopted.is_empty()
   claim every word in result.notebook {
     Job.all[..Int(start) + 1].any(job => job.overheard_words().has(word))
   }
 
   overheard = Job.all[..Int(start) + 1].flat_map(job => job.overheard_words())
-  Game { language, jobs_done: Int(start), notebook: Set.of(overheard) }
+  Game { language, start, jobs_done: Int(start), notebook: Set.of(overheard) }
 }
 
 // Returns the job in hand, or none once the ship is launched.

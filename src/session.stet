@@ -21,6 +21,7 @@ pub type Session {
   // Game's own claim wouldn't notice the whole game being replaced.
   claim every method { nothing_is_lost(old @game, @game) }
   claim every method { identical(@game.language, old @game.language) }
+  claim every method { @game.start == old @game.start }
 
   // The yard that `quit` names is always the one whose language is being spoken.
   claim identical(@game.language, yards.language_of(@yard))

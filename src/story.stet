@@ -39,8 +39,8 @@ pub fn job(edit page: Page, game: Game, job: Job) {
 
   // Only the nails' story says what the rudder is asking for, and a later start may have skipped
   // it.
-  forge = Irregular.forge.word()
-  if job == :rudder and not game.notebook.has(forge) {
+  if job == :rudder and Int(game.start) > Int(Job.nails) {
+    forge = Irregular.forge.word()
     page.paragraph("(The nails came from {sense(forge).gloss}: {literal_meaning(forge)}.)")
   }
 }
