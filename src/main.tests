@@ -143,6 +143,21 @@ test "the rudder reads as its owner asked, after the forge's word has been said"
   expect_printed(args, input, expected)
 }
 
+const hints_yard_3: [u8] = embed "golden/hints_yard_3.txt"
+const hint_yard_2: [u8] = embed "golden/hint_yard_2.txt"
+const hint_lantern: [u8] = embed "golden/hint_lantern.txt"
+const hints_planks: [u8] = embed "golden/hints_planks.txt"
+
+test "the hints read as their owner asked, after a word has been tried early" with scenarios {
+  (args, input, expected) = each(
+    ("--yard 3 --job 7", "vusozar\ngavofihar\nhint\nhint\nhint\n", hints_yard_3),
+    ("--yard 2", "datezelif\npezalir\nhint\n", hint_yard_2),
+    ("--job 8", "mitavul\nzolif\nhint\n", hint_lantern),
+    ("", "huseka\nmikadur\ntorib\nnumela\ngallav\nhint\nhint\nwords\n", hints_planks),
+  )
+  expect_printed(args, input, expected)
+}
+
 test "job 4 of yard 7 reads the same, whether it's reached or started at" with scenarios {
   (_, some(rest)) = yard_7.cut_bytes("--- 4 of 13: Ribs") else panic("the ribs are reached")
   ribs = rest.cut_bytes("\n\n\n").0.utf8_lossy()
