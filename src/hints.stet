@@ -44,6 +44,13 @@ pub fn hint(game: Game, job: Job, level: Level) -> Text {
   }
 }
 
+// Whatever has been said, the first two hints read as they do straight after starting at the job.
+pub proof fn early_hints_ignore_what_was_said(game: Game, job: Job, level: Level) {
+  require game.job() == job, level != :answer
+
+  claim hint(game, job, level) == hint(Game.new(game.language, job), job, level)
+}
+
 // It's inline so that the proof in `hint`, that the clues are there, reaches it.
 inline fn pattern_hint(game: Game, job: Job, wanted: Word) -> Text {
   model = clue(game, job, word => word == lexicon.plain(word.idea, wanted.pattern.shape))

@@ -1,4 +1,3 @@
-import unicode
 import ./lexicon { Irregular }
 import ./phrasebook { Spelling, coinage, finishes, yard_word }
 import ./screen { paragraphs, unwrapped }
@@ -129,16 +128,21 @@ fn session_at(job: Job) -> Session {
   session
 }
 
-test "whichever word was said early, the first two hints hold no word that finishes the job" {
+fn Session.first_two_hints(edit self) -> Text { "{@reply("hint")} {@reply("hint")}" }
+
+test "whichever word was said early, the first two hints are unchanged, and hold no answer" {
   early = each(lexicon.all_words())
   var session = Session.new()
   _ = session.respond(coinage(early))
   for job in Job.all[session.game.jobs_done..] {
     expect session.game.job() == job
-    text = "{session.reply("hint")} {session.reply("hint")}".lower_ascii()
-    clues = unicode.split_where(text, c => not unicode.is_letter(c))
+    var fresh = Session.new(start: job)
+    hints = session.first_two_hints()
+    expect hints == fresh.first_two_hints()
+
+    text = hints.lower_ascii()
     for answer in lexicon.all_words().filter(word => finishes(job, word)) {
-      expect not clues.has(coinage(answer)) and not clues.has(yard_word(answer))
+      expect not text.contains(coinage(answer)) and not text.contains(yard_word(answer))
     }
 
     _ = session.respond(walkthrough[Int(job)])
@@ -256,11 +260,11 @@ fn expect_fair_hints(yard: Yard, start: Job) {
     hints = [session.respond("hint"), session.respond("hint"), session.respond("hint")]
     expect hints.all(hint => fits_the_screen(hint))
 
+    // An answer mustn't show even inside a longer word, whether that's the yard's or English.
     early = hints[..2].join("").lower_ascii()
-    clues = unicode.split_where(early, c => not unicode.is_letter(c))
     for answer in job.script().answers {
       spelling = spellings.get(answer.word) else panic("every word has a spelling")
-      expect not clues.has(spelling.coined) and not clues.has(spelling.said)
+      expect not early.contains(spelling.coined) and not early.contains(spelling.said)
     }
 
     _ = session.respond(hints[2].words().last() else panic("no hint"))
@@ -276,6 +280,21 @@ test "in every yard, the first two hints keep the answer back, and the last one 
 
 test "the hints are as fair after a later start" {
   expect_fair_hints(each(1, 2, 3, 4), each(Job.all))
+}
+
+test "in any yard, the first two hints are a fresh start's, whatever has been said" (
+  yard: Yard,
+  start: Job,
+  said: List<Word>,
+) {
+  var session = Session.new(yard, start)
+  language = copy session.game.language
+  for word in said + Job.all.map(job => job.script().answers[0].word) {
+    job = session.game.job() else break
+    var onlooker = copy session, fresh = Session.new(yard, job)
+    expect onlooker.first_two_hints() == fresh.first_two_hints()
+    _ = session.respond(language.regular_form(word))
+  }
 }
 
 test "another yard's word is judged by this yard's roots and patterns" {
