@@ -14,6 +14,8 @@ They hold in all 999 yards, whichever job the game starts at.
 9. A game without `--job` shows none of the text that's meant for a later start.
 10. If I started after the nails, the rudder always tells me where they came from. If I didn't, it
     never does.
+11. The first two hints at a job don't depend on what I've said, and never show the letters of one of
+    its answers in a row, even inside a longer word.
 
 ## Other rules
 ### Yards
@@ -39,7 +41,7 @@ They hold in all 999 yards, whichever job the game starts at.
 
 ### Starting at a later job
 - The earlier jobs count as done, so `ship` draws what they built. Their stories aren't told.
-- The words that are overheard at those jobs are in the notebook, for `words`, `grid` and the hints.
+- The words that are overheard at those jobs are in the notebook, for `words` and `grid`.
   The opening says so, just before the job. Their answers aren't there, since nobody has said them.
 - The rudder asks for "the place where we got the nails". In a game that started at job 7 or later,
   one more paragraph says what kind of place that was, in English only. `job` shows it too.
@@ -71,6 +73,8 @@ They hold in all 999 yards, whichever job the game starts at.
 - Each word has one scene, which is told again when an adopted word is repeated.
 - A word that's neither in daily use nor useful is understood and noted, but not adopted.
 - `split` works on any well-formed word, and doesn't count as saying it.
-- Hints cost nothing. The first two never hold a word that finishes the job, even one that the
-  player has said before. For an irregular word, the last hint gives the regular form, and adds the
-  yard's form only if the player has met it.
+- Hints cost nothing. The examples in the first two are the earliest overheard words that fit. For an
+  irregular word, the last hint gives the regular form, and adds the yard's form only if the player
+  has met it.
+- For rule 11, letters aren't in a row if a space or a bracket parts them. So at job 7 of yard 633,
+  the first hint has "gomaz (a ladder)", though `gomazal` is an answer.

@@ -68,8 +68,10 @@ Of saying a word, at any point in any game:
 - Your notebook, which `words` shows, has every word that's listed as overheard at the jobs so far.
   The only others that it gains are the words that you say.
 - The notebook has clues to each answer to the job in hand: a word with its root, a word of its kind
-  (action, doer, tool or place), and a causing word if it needs one. They're regular, and don't
-  finish the job themselves. That they're enough to work out the answer is only tested.
+  (action, doer, tool or place), and a causing word if it needs one. They're overheard and regular,
+  and don't finish the job themselves. That they're enough to work out the answer is only tested.
+- The first two hints at a job are the ones that you'd get straight after starting there, whatever
+  you've said. That they don't spell out an answer is only tested.
 - A word that's marked as useful is adopted as soon as it's said, and only once. No other word is.
 
 Of a whole sitting:
@@ -105,7 +107,7 @@ In every one of the 999 yards:
   from job 1 and from one later job, and in yards 1 to 4 from every job.
 - Every regular word is split, understood and corrected in the yard's own words, within 78 columns.
   If one wrong vowel puts it outside every pattern, its root is still heard.
-- The first two hints keep the answer back, and the last gives it.
+- The first two hints never spell out an answer, even inside a longer word. The last gives it.
 - At every job but the first, `quit` gives the yard and that job's number.
 
 The command line is tested by examples, and the wording of each mark of causing in yards 2, 3 and 4.

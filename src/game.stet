@@ -46,8 +46,7 @@ pub fn Game.new(take language: Language, start: Job = :keel) -> Game {
     Job.all[..Int(start) + 1].any(job => job.overheard_words().has(word))
   }
 
-  overheard = Job.all[..Int(start) + 1].flat_map(job => job.overheard_words())
-  Game { language, start, jobs_done: Int(start), notebook: Set.of(overheard) }
+  Game { language, start, jobs_done: Int(start), notebook: Set.of(start.overheard_so_far()) }
 }
 
 // Returns the job in hand, or none once the ship is launched.
@@ -154,9 +153,12 @@ pub proof fn the_work_can_always_go_on(game: Game, job: Job) {
     and game.after_saying(game.language.regular_form(answer.word)).jobs_done == game.jobs_done + 1
 }
 
-// A clue is a regular word in the notebook, other than an answer to the job.
+// A clue is a regular word that was overheard and is in the notebook, other than an answer.
 spec fn Game.has_clue(self, clue: Word, job: Job) -> Bool {
-  @notebook.has(clue) and not job.accepts(clue) and clue.irregular() is none
+  job.overheard_so_far().has(clue)
+    and @notebook.has(clue)
+    and not job.accepts(clue)
+    and clue.irregular() is none
 }
 
 // However the game has gone, the notebook shows each answer's root, its shape and any causing.
@@ -170,13 +172,32 @@ pub proof fn every_answer_has_its_clues(game: Game, job: Job, wanted: Word) {
   }
 
   // Each shape is first overheard on the root for striking, and causing in the word for feeding.
-  prove game.has_clue(plain(:strike, wanted.pattern.shape), job)
-  prove if wanted.pattern.is_causing { game.has_clue(causing(:eat, :action), job) }
+  spec model = plain(:strike, wanted.pattern.shape)
+  spec model_heard = match wanted.pattern.shape {
+    :action | :tool => Job.keel
+    :doer => Job.timber
+    :place => Job.lunch
+  }
+
+  prove game.has_clue(model, job) by { is_a_clue(game, job, model, model_heard) }
+  if wanted.pattern.is_causing { is_a_clue(game, job, causing(:eat, :action), :ribs) }
 
   // Each job's root is overheard at that job, except that the rudder goes back to the forge.
   spec heard = if job == :rudder { Job.nails } else { job }
   prove heard.overheard_words().first_where(clue => clue.idea == wanted.idea) is some(clue)
-      and game.has_clue(clue, job) by {
+      and not job.accepts(clue)
+      and clue.irregular() is none by {
     cases job
   }
+
+  if heard.overheard_words().first_where(clue => clue.idea == wanted.idea) is some(clue) {
+    is_a_clue(game, job, clue, heard)
+  }
+}
+
+proof fn is_a_clue(game: Game, job: Job, clue: Word, heard: Job) {
+  require game.job() == job, Int(heard) <= Int(job), heard.overheard_words().has(clue)
+  require not job.accepts(clue), clue.irregular() is none
+
+  claim game.has_clue(clue, job)
 }

@@ -2,7 +2,7 @@
 import ./game { Game, every_answer_has_its_clues }
 import ./grammar { Mark }
 import ./jobs { Job }
-import ./lexicon { Word }
+import ./lexicon { Language, Word }
 import ./senses { sense }
 
 // Returns what was right about a word that didn't finish the job, if anything was.
@@ -38,8 +38,8 @@ pub fn hint(game: Game, job: Job, level: Level) -> Text {
   proof every_answer_has_its_clues(game, job, wanted)
   match level {
     :root => "The three consonants that you need are in "
-      + "{glossed(game, clue(game, job, word => word.idea == wanted.idea))}. Ask again for more."
-    :pattern => "{pattern_hint(game, job, wanted)} Ask again for the answer."
+      + "{glossed(game.language, clue(job, word => word.idea == wanted.idea))}. Ask again for more."
+    :pattern => "{pattern_hint(game.language, job, wanted)} Ask again for the answer."
     :answer => answer_hint(game, wanted)
   }
 }
@@ -52,15 +52,15 @@ pub proof fn early_hints_ignore_what_was_said(game: Game, job: Job, level: Level
 }
 
 // It's inline so that the proof in `hint`, that the clues are there, reaches it.
-inline fn pattern_hint(game: Game, job: Job, wanted: Word) -> Text {
-  model = clue(game, job, word => word == lexicon.plain(word.idea, wanted.pattern.shape))
-  root = game.language.root(model.idea)
-  shape = "Weave them as in {glossed(game, model)}, whose root is {root.dashed()}"
+inline fn pattern_hint(language: Language, job: Job, wanted: Word) -> Text {
+  model = clue(job, word => word == lexicon.plain(word.idea, wanted.pattern.shape))
+  root = language.root(model.idea)
+  shape = "Weave them as in {glossed(language, model)}, whose root is {root.dashed()}"
   if not wanted.pattern.is_causing { return "{shape}." }
 
-  marked = clue(game, job, word => word.pattern.is_causing)
-  way = how_to_add(game.language.grammar.mark)
-  "{shape}. To make it happen, {way}, as in {glossed(game, marked)}."
+  marked = clue(job, word => word.pattern.is_causing)
+  way = how_to_add(language.grammar.mark)
+  "{shape}. To make it happen, {way}, as in {glossed(language, marked)}."
 }
 
 fn how_to_add(mark: Mark) -> Text {
@@ -84,11 +84,14 @@ fn answer_hint(game: Game, wanted: Word) -> Text {
   }
 }
 
-// Returns the first regular word in the notebook that fits, and doesn't finish the job.
-fn clue(game: Game, job: Job, fits: fn(Word) -> Bool) -> Word {
-  game.notebook.keys()
+// Returns the first regular word that was overheard, fits, and doesn't finish the job. The notebook
+// won't do, since a word that the player has tried may have an answer inside it.
+fn clue(job: Job, fits: fn(Word) -> Bool) -> Word {
+  job.overheard_so_far()
       .first_where(word => not job.accepts(word) and word.irregular() is none and fits(word))
     else panic("each job's root and pattern are overheard before it's asked for")
 }
 
-fn glossed(game: Game, word: Word) -> Text { "{game.language.spell(word)} ({sense(word).gloss})" }
+fn glossed(language: Language, word: Word) -> Text {
+  "{language.spell(word)} ({sense(word).gloss})"
+}

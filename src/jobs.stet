@@ -41,6 +41,15 @@ pub fn Job.overheard_words(self) -> List<Word> {
   @script().overheard.map(overheard => overheard.word)
 }
 
+// Returns what's overheard at the earlier jobs and at this one, in order.
+pub fn Job.overheard_so_far(self) -> List<Word> {
+  claim every job: Job, word: Word {
+    if Int(job) <= Int(self) and job.overheard_words().has(word) { result.has(word) }
+  }
+
+  Job.all[..Int(self) + 1].flat_map(job => job.overheard_words())
+}
+
 pub fn Job.script(self) -> Script {
   match self {
     :keel => Script {
