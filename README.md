@@ -41,6 +41,11 @@ New words are checked against a short, fixed list of English slurs and obsceniti
 src/taboo.stet. A rude word that isn't on it, or is rude in another language, could still turn up.
 Yard 1 is older than the list, and keeps *hassak* and *mihassuk*.
 
+Near-spellings of rude words do turn up, sometimes as a job's only answer, so **a teacher should play
+a yard through before giving it to a class.** Pass over yards 114, 300, 430, 585, 589 and 667, and
+there may be others. No language is changed on that account, since classes rely on a number keeping
+its language, and no list would catch them all.
+
 ## Starting at a later job
 Nothing is saved, but `--job N` starts at job N, in any yard. From job 2 on, `quit` tells you the
 options that lead back, such as `--yard 7 --job 4`. The earlier jobs count as done, and their stories

@@ -1,5 +1,8 @@
 # Reviews
 
+The owner has since settled the questions in both of these reviews. No language changes on account
+of near-spellings, which README.md warns of. The rudder and the hints have rules 10 and 11 in NOTES.md.
+
 ## 2027-01-09, at 227f27a
 No bug found.
 
