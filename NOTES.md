@@ -3,56 +3,46 @@
 ## Rules that must always hold
 They hold in all 999 yards, whichever job the game starts at.
 1. I can take any regular word that the yard uses apart, and get the root and pattern that made it.
-2. If I put one of the yard's roots into a pattern, I'm understood, even if nobody has said it before.
+2. If I put one of the yard's roots into a pattern, I'm understood, even if nobody has said it
+   before, and even if I haven't overheard the root yet.
 3. An irregular word has the same form from the start of the game to the end.
 4. No word means two things, so I'm never brought something that I didn't ask for.
 5. Seeing only the screen, and without hints, I can work out every job from the words that I've
    overheard, so the ship can always be launched.
-6. Trying a word never costs me anything: no finished job, noted word or adopted word is lost.
+6. Trying a word or asking for a hint never costs me anything: no finished job, noted word or
+   adopted word is lost.
 7. A yard's number always gives the same language, on any machine and whatever I type.
 8. The options that `quit` gives always bring me back to the job that I left, in the same language.
-9. A game without `--job` shows none of the text that's meant for a later start.
-10. If I started after the nails, the rudder always tells me where they came from. If I didn't, it
-    never does.
-11. The first two hints at a job don't depend on what I've said, and never show the letters of one of
-    its answers in a row, even inside a longer word.
+9. I see the text that's meant for a later start just when I've skipped what it makes up for,
+   whatever I've said. If I started after the first job, the opening says where the overheard words
+   are, just before the job. If I started after the nails, which are job 6, the rudder has one more
+   paragraph, which `job` shows too. It says what kind of place they came from, in English only.
+10. The first two hints at a job don't depend on what I've said, and never show the letters of one
+    of its answers in a row, even inside a longer word. A space or a bracket parts the letters, so
+    at job 7 of yard 633 the first hint has "gomaz (a ladder)", though `gomazal` is an answer.
 
 ## Other rules
 ### Yards
-- All yards share the jobs, meanings and scenes, and which meanings are overheard, adopted and
+- The scenes are the same in all yards, and so is which meanings are overheard, adopted and
   irregular. All that the game says uses the yard's own words, and describes its own mark of causing.
 - Giving `--yard` or `--job` twice is an error, like a wrong number.
-- No two yards have the same language. Any other yard shares no word with yard 1 or with the yard before.
+- From yard 2 on, a yard shares no word with yard 1 or with the yard before.
 - A root has three different consonants, and any two of a yard's roots differ in at least two places.
 - Action, doer, tool and place each have their own pair of vowels, and some have a prefix or an ending.
-- A yard marks causing in one way: a doubled middle consonant, a syllable before the whole word, or
-  one after it. Yards 2, 3 and 4 show all three.
+- A causing syllable goes outside the whole word. Yards 2, 3 and 4 show all three marks of causing.
 - From yard 2 on, no consonant of a prefix, an ending or a causing syllable is in a root, or in another
   of them. The place has no prefix or ending on the side where the causing syllable goes, since the
   planks ask for a causing place before any has been overheard.
 - The roots for eating and burning have different middle consonants, so that the two words that show
   doubling at the ribs can't be read as adding one letter.
-- An irregular word fits none of the yard's patterns. The lantern's is its regular form with letters
-  dropped.
+- The lantern's irregular word is its regular form with letters dropped.
 - A word has at most ten letters from a to z, and never three consonants or three vowels in a row.
   None is a command, "say", "please" or any other English word that the game prints.
-- From yard 2 on, no word contains anything on a short fixed list of slurs and obscenities, and no
-  root spells the consonants of one of the worst. Yard 1 keeps `hassak` and `mihassuk`.
+- From yard 2 on, no root spells the consonants of one of the worst slurs and obscenities.
 
-### Starting at a later job
-- The earlier jobs count as done, so `ship` draws what they built. Their stories aren't told.
-- The words that are overheard at those jobs are in the notebook, for `words` and `grid`.
-  The opening says so, just before the job. Their answers aren't there, since nobody has said them.
-- The rudder asks for "the place where we got the nails". In a game that started at job 7 or later,
-  one more paragraph says what kind of place that was, in English only. `job` shows it too.
-- If nothing has been adopted by the launch, the ending has "The ship sails on the evening tide." and
-  no list. The count and the last paragraph stay.
-- From job 2 on, `quit` adds a paragraph with the `--yard` and `--job` for the job in hand. It adds
-  none at job 1, and nor does the end of the input.
-
-### Play
-- A game isn't saved. It ends at the launch, at `quit` or at the end of the input. `quit` doesn't ask
-  first, even as `quit?`. It prints no prompt, since it only prints whole lines.
+### What's typed
+- The game prints no prompt. `quit` doesn't ask first, even as `quit?`. The end of the input ends
+  the game without the options that lead back.
 - A line holds one word. Case, "please" and a leading "say" are ignored. So are any spaces,
   punctuation, symbols (such as the grid's star or an emoji) and invisible characters around a word,
   and any of those is enough to set it apart from "please", "say" or "split".
@@ -60,10 +50,11 @@ They hold in all 999 yards, whichever job the game starts at.
 - What follows "say" is said to the shipwright, even if it's a command, so `say quit` doesn't quit.
 - `look`, `notebook`, `exit` and `?` stand for `job`, `words`, `quit` and `help`.
 - Every letter but a, e, i, o and u is a consonant, including y.
-- A root is understood even before it has been overheard.
+
+### Play
 - Another yard's word is only letters, judged by this yard's roots and patterns.
 - If a pattern is right but the yard has no such root, she understands the pattern, says that she
-  doesn't know the root, and brings nothing.
+  doesn't know the root, and brings nothing. `split` works on such a word too.
 - Letters in no pattern are told their root if their consonants are that root's, apart from any that
   the yard's prefixes put in front or its endings put behind. If two roots fit, she names neither.
 - The regular form of an irregular word gets the job done. She brings the thing, and corrects the word.
@@ -72,9 +63,7 @@ They hold in all 999 yards, whichever job the game starts at.
   are heard using one word that was adopted earlier, oldest first, and each word only once.
 - Each word has one scene, which is told again when an adopted word is repeated.
 - A word that's neither in daily use nor useful is understood and noted, but not adopted.
-- `split` works on any well-formed word, and doesn't count as saying it.
-- Hints cost nothing. The examples in the first two are the earliest overheard words that fit. For an
-  irregular word, the last hint gives the regular form, and adds the yard's form only if the player
-  has met it.
-- For rule 11, letters aren't in a row if a space or a bracket parts them. So at job 7 of yard 633,
-  the first hint has "gomaz (a ladder)", though `gomazal` is an answer.
+- The examples in the first two hints are the earliest overheard words that fit. For an irregular
+  word, the last hint gives the regular form, and adds the yard's form only if the player has met it.
+- If nothing has been adopted by the launch, the ending has "The ship sails on the evening tide." and
+  no list of words.
