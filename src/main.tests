@@ -100,67 +100,42 @@ test "--help describes the options, and starts no game" with scenarios {
   })
 }
 
-fn expect_printed(args: Str, input: Str, expected: [u8]) {
+// The owner gave these games, to the letter. To add one, put a file in the folder. Its first line
+// is the command, a line that starts with ">" is typed, and every other line is printed.
+const transcripts: [(Str, Str)] = embed "golden/"
+
+fn transcript(name: Str) -> Str {
+  transcripts.first_where(((file, _)) => file == name)?.1 else panic("there's no such transcript")
+}
+
+fn expect_printed(args: Str, input: Str, printed: Str) {
+  result = run_command(args, input: input)
+  expect result.exit_code == 0 and result.stdout == printed
+}
+
+test "the game prints just what each transcript shows" with scenarios {
+  name = each(transcripts.map(((file, _)) => file))
+  lines = transcript(name).lines()
+  args = lines[0].strip_prefix("$ tmp/main") else panic("a transcript starts with its command")
   scenarios.run(main, autostart: false, () => {
-    result = run_command(args, input: input)
-    expect result.exit_code == 0 and result.stdout == expected.utf8_lossy()
+    var input = "", printed = ""
+    for line in lines[1..] {
+      if line.starts_with(">") {
+        expect_printed(args, input, printed)
+        input.add("{line[1..].trim_prefix(" ")}\n")
+      } else {
+        printed.add("{line}\n")
+      }
+    }
+
+    expect_printed(args, input, printed)
   })
 }
 
-// The owner gave these games, to the letter.
-const first_job: [u8] = embed "golden/first_job.txt"
-const launch: [u8] = embed "golden/launch.txt"
-const early_word: [u8] = embed "golden/early_word.txt"
-const two_jobs: [u8] = embed "golden/two_jobs.txt"
-const yard_7: [u8] = embed "golden/yard_7.txt"
-
-test "the game prints just what its owner asked for" with scenarios {
-  (args, input, expected) = each(
-    ("", "mikadar\nsplit husseka\nhint\nmikadur\nquit\n", first_job),
-    (
-      "--yard 1",
-      "mikadur\ntorib\nnumela\ngallav\nhusseka\nruggeza\nvorrin\nzolif\nmitavvul\nsuneza\nsmidja\n"
-        + "miyaddul\npallam\n",
-      launch,
-    ),
-    ("--job 1", "torib\nship\nquit\n", early_word),
-    ("--job 1 --yard 1", "mikadur\ntorib\n", two_jobs),
-    ("--yard 7", "rahazag\nlinaz\nkotos\nexit\n", yard_7),
-  )
-  expect_printed(args, input, expected)
-}
-
-const rudder_after_forge: [u8] = embed "golden/rudder_after_forge.txt"
-const rudder_again: [u8] = embed "golden/rudder_again.txt"
-const rudder_after_nails: [u8] = embed "golden/rudder_after_nails.txt"
-
-test "the rudder reads as its owner asked, after the forge's word has been said" with scenarios {
-  (args, input, expected) = each(
-    ("--job 7", "ruggeza\nvorrin\nzolif\nmitavvul\nsuneza\n", rudder_after_forge),
-    ("--job 10", "smidja\nsuneza\njob\nruggeza\n", rudder_again),
-    ("--job 6", "ruggeza\nvorrin\nzolif\nmitavvul\nsuneza\njob\n", rudder_after_nails),
-  )
-  expect_printed(args, input, expected)
-}
-
-const hints_yard_3: [u8] = embed "golden/hints_yard_3.txt"
-const hint_yard_2: [u8] = embed "golden/hint_yard_2.txt"
-const hint_lantern: [u8] = embed "golden/hint_lantern.txt"
-const hints_planks: [u8] = embed "golden/hints_planks.txt"
-
-test "the hints read as their owner asked, after a word has been tried early" with scenarios {
-  (args, input, expected) = each(
-    ("--yard 3 --job 7", "vusozar\ngavofihar\nhint\nhint\nhint\n", hints_yard_3),
-    ("--yard 2", "datezelif\npezalir\nhint\n", hint_yard_2),
-    ("--job 8", "mitavul\nzolif\nhint\n", hint_lantern),
-    ("", "huseka\nmikadur\ntorib\nnumela\ngallav\nhint\nhint\nwords\n", hints_planks),
-  )
-  expect_printed(args, input, expected)
-}
-
 test "job 4 of yard 7 reads the same, whether it's reached or started at" with scenarios {
-  (_, some(rest)) = yard_7.cut_bytes("--- 4 of 13: Ribs") else panic("the ribs are reached")
-  ribs = rest.cut_bytes("\n\n\n").0.utf8_lossy()
+  played = transcript("three_jobs_in_yard_7_then_the_way_back.txt")
+  (_, some(rest)) = played.cut_text("--- 4 of 13: Ribs") else panic("the ribs are reached")
+  ribs = rest.cut_text("\n\n>").0
   scenarios.run(main, autostart: false, () => {
     opening = run_command("--job 4 --yard 7").stdout
     expect opening.contains("This is yard 7, which has a language of its own.")

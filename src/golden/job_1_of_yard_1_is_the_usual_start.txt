@@ -1,3 +1,4 @@
+$ tmp/main --job 1 --yard 1
 
   THREE LETTERS BUILD A SHIP
 
@@ -22,21 +23,7 @@
 
   Type a word to say it, or type help.
 
-
-  The shipwright tilts her head. "I hear k-d-r in that, so it's about cutting.
-  But it isn't in any pattern that I know."
-
-
-    husseka
-    h.ss.k.     root h-s-k: drying out
-    .u..e.a     pattern 1u22e3a: causing place
-
-  Together: a place for making something dry out.
-
-
-  The three consonants that you need are in kadar (to cut). Ask again for
-  more.
-
+> mikadur
 
   "Mikadur," says the shipwright. "A tool for cutting. That's a saw."
 
@@ -58,8 +45,22 @@
   "Not with my back, and not with yours. Ask me for someone who carries
   things."
 
+> torib
 
-  The shipwright waves you off with a mallet. "Come back with more words."
+  "Torib," says the shipwright. "One that carries. That's a porter."
 
-  To go on from this job, start the game with --yard 1 --job 2.
+  A porter arrives, and strolls off under half a tree. The pile is moved in an
+  hour.
+
+  --- 3 of 13: Lunch ---------------------------------------------------------
+
+  The crew are having lunch on the keel. There's mustard in the joints. You
+  overhear:
+
+    dubeka      an anvil. It's where the hammerer goes to work.
+    kudera      a sawpit. It's where the sawyers spend their days.
+    namal       to eat. Someone says it with his mouth full.
+
+  "They need somewhere else to do that. Ask me for a place that's meant for
+  it."
 

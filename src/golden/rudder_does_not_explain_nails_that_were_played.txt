@@ -1,3 +1,4 @@
+$ tmp/main --job 6
 
   THREE LETTERS BUILD A SHIP
 
@@ -11,6 +12,38 @@
 
   To see all that you've overheard at the jobs so far, type words.
 
+  --- 6 of 13: Nails ---------------------------------------------------------
+
+  The planks are ready to go on, and the yard has eleven nails. You overhear:
+
+    rugeza      a hearth. A fire burns quietly there, by itself.
+    mikaddur    a whetstone. It's what makes a chisel cut.
+    bruna       a cook. She's the one who makes the crew eat. (The word is
+                irregular.)
+
+  "We need four thousand, and a hearth won't do. Where do we make a fire burn
+  white hot?"
+
+  Type a word to say it, or type help.
+
+> ruggeza
+
+  "Ruggeza," says the shipwright. "A place for making something burn. That's a
+  forge."
+
+  "You built that by the rules, but we say smidja. The first smith came from
+  over the sea, and brought the word with the tongs."
+
+  The forge roars for three days, and the hull is nailed tight from stem to
+  stern.
+
+                  _____                       ___/
+                 |     \_____________________/  /
+                 |_____________________________/
+                  \___________________________/
+                   \=========================/
+                      /\       /\       /\
+
   --- 7 of 13: Mast ----------------------------------------------------------
 
   The mast lies beside the hull. Forty people have tried to lift it, and are
@@ -21,17 +54,7 @@
 
   "I need something that will make it go up. Or someone. I'm not proud."
 
-  Type a word to say it, or type help.
-
-
-  "Ruggeza," says the shipwright. "A place for making something burn. That's a
-  forge."
-
-  "You built that by the rules, but we say smidja. The first smith came from
-  over the sea, and brought the word with the tongs."
-
-  She takes you to the forge, where it's always August.
-
+> vorrin
 
   "Vorrin," says the shipwright. "One that makes something rise. That's a
   hoister."
@@ -65,6 +88,7 @@
 
   "I've seen your buttons. Ask me for a sailmaker."
 
+> zolif
 
   "Zolif," says the shipwright. "One that sews. That's a sailmaker."
 
@@ -98,6 +122,7 @@
 
   "Eyes are no use down there. Ask me for a tool that will make you see."
 
+> mitavvul
 
   "Mitavvul," says the shipwright. "A tool for making someone see. That's a
   lantern."
@@ -132,6 +157,7 @@
   "Get them to sleep, and I don't care how. A tool, a place, a person: invent
   something."
 
+> suneza
 
   "Suneza," says the shipwright. "A place for sleeping. That's a bunkhouse."
 
@@ -152,5 +178,16 @@
   "It needs iron pins, from the place where we got the nails. Do you remember
   what we call it?"
 
-  (The nails came from a forge: a place for making something burn.)
+> job
+
+  --- 11 of 13: Rudder -------------------------------------------------------
+
+  The rudder is carved, and has nothing to hang on. You overhear:
+
+    marak       to know. An apprentice says it, and shakes his head.
+    usta        the shipwright. She's the one he goes to ask. (The word is
+                irregular.)
+
+  "It needs iron pins, from the place where we got the nails. Do you remember
+  what we call it?"
 

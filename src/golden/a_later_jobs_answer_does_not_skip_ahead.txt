@@ -1,3 +1,4 @@
+$ tmp/main --job 1
 
   THREE LETTERS BUILD A SHIP
 
@@ -22,14 +23,17 @@
 
   Type a word to say it, or type help.
 
+> torib
 
   "Torib," says the shipwright. "One that carries. That's a porter."
 
   A porter arrives, and looks you over for a handle.
 
+> ship
 
   So far, the ship is a tree.
 
+> quit
 
   The shipwright waves you off with a mallet. "Come back with more words."
 

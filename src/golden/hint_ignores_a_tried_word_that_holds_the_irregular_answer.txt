@@ -1,3 +1,4 @@
+$ tmp/main --job 8
 
   THREE LETTERS BUILD A SHIP
 
@@ -22,6 +23,7 @@
 
   Type a word to say it, or type help.
 
+> mitavul
 
   "Mitavul," says the shipwright. "A tool for seeing. That's a spyglass."
 
@@ -30,6 +32,7 @@
   "We never had a word for that. We do now." She chalks mitavul on the yard
   wall.
 
+> zolif
 
   "Zolif," says the shipwright. "One that sews. That's a sailmaker."
 
@@ -63,6 +66,7 @@
 
   "Eyes are no use down there. Ask me for a tool that will make you see."
 
+> hint
 
   The three consonants that you need are in tovil (a lookout). Ask again for
   more.

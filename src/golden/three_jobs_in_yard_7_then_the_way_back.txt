@@ -1,3 +1,4 @@
+$ tmp/main --yard 7
 
   THREE LETTERS BUILD A SHIP
 
@@ -24,6 +25,7 @@
 
   Type a word to say it, or type help.
 
+> rahazag
 
   "Rahazag," says the shipwright. "A tool for cutting. That's a saw."
 
@@ -45,6 +47,7 @@
   "Not with my back, and not with yours. Ask me for someone who carries
   things."
 
+> linaz
 
   "Linaz," says the shipwright. "One that carries. That's a porter."
 
@@ -63,6 +66,7 @@
   "They need somewhere else to do that. Ask me for a place that's meant for
   it."
 
+> kotos
 
   "Kotos," says the shipwright. "A place for eating. That's a mess hall."
 
@@ -84,6 +88,7 @@
 
   "Oak won't bend by itself. Give the order to make it."
 
+> exit
 
   The shipwright waves you off with a mallet. "Come back with more words."
 

@@ -1,3 +1,4 @@
+$ tmp/main --yard 1
 
   THREE LETTERS BUILD A SHIP
 
@@ -22,6 +23,7 @@
 
   Type a word to say it, or type help.
 
+> mikadur
 
   "Mikadur," says the shipwright. "A tool for cutting. That's a saw."
 
@@ -43,6 +45,7 @@
   "Not with my back, and not with yours. Ask me for someone who carries
   things."
 
+> torib
 
   "Torib," says the shipwright. "One that carries. That's a porter."
 
@@ -61,6 +64,7 @@
   "They need somewhere else to do that. Ask me for a place that's meant for
   it."
 
+> numela
 
   "Numela," says the shipwright. "A place for eating. That's a mess hall."
 
@@ -82,6 +86,7 @@
 
   "Oak won't bend by itself. Give the order to make it."
 
+> gallav
 
   "Gallav," says the shipwright. "To make something bend. That's to bend
   something."
@@ -109,6 +114,7 @@
 
   "Left alone, they'll take years. I want a place that makes them dry out."
 
+> husseka
 
   "Husseka," says the shipwright. "A place for making something dry out.
   That's a drying shed."
@@ -130,6 +136,7 @@
   "We need four thousand, and a hearth won't do. Where do we make a fire burn
   white hot?"
 
+> ruggeza
 
   "Ruggeza," says the shipwright. "A place for making something burn. That's a
   forge."
@@ -160,6 +167,7 @@
 
   "I need something that will make it go up. Or someone. I'm not proud."
 
+> vorrin
 
   "Vorrin," says the shipwright. "One that makes something rise. That's a
   hoister."
@@ -193,6 +201,7 @@
 
   "I've seen your buttons. Ask me for a sailmaker."
 
+> zolif
 
   "Zolif," says the shipwright. "One that sews. That's a sailmaker."
 
@@ -226,6 +235,7 @@
 
   "Eyes are no use down there. Ask me for a tool that will make you see."
 
+> mitavvul
 
   "Mitavvul," says the shipwright. "A tool for making someone see. That's a
   lantern."
@@ -260,6 +270,7 @@
   "Get them to sleep, and I don't care how. A tool, a place, a person: invent
   something."
 
+> suneza
 
   "Suneza," says the shipwright. "A place for sleeping. That's a bunkhouse."
 
@@ -280,6 +291,7 @@
   "It needs iron pins, from the place where we got the nails. Do you remember
   what we call it?"
 
+> smidja
 
   "Smidja," says the shipwright. "A place for making something burn. That's a
   forge."
@@ -318,6 +330,7 @@
   "They'd pull together if they sang. Find me someone or something to make
   them."
 
+> miyaddul
 
   "Miyaddul," says the shipwright. "A tool for making someone sing. That's a
   fiddle."
@@ -338,6 +351,7 @@
 
   "It's your ship as much as mine. Give the order to make her float."
 
+> pallam
 
   "Pallam," says the shipwright. "To make something float. That's to launch."
 

@@ -1,3 +1,4 @@
+$ tmp/main
 
   THREE LETTERS BUILD A SHIP
 
@@ -22,6 +23,7 @@
 
   Type a word to say it, or type help.
 
+> huseka
 
   "Huseka," says the shipwright. "A place for drying out. That's a sunny
   rock."
@@ -31,6 +33,7 @@
   "Nobody has ever called it that, and I doubt they will. But I knew what you
   meant."
 
+> mikadur
 
   "Mikadur," says the shipwright. "A tool for cutting. That's a saw."
 
@@ -52,6 +55,7 @@
   "Not with my back, and not with yours. Ask me for someone who carries
   things."
 
+> torib
 
   "Torib," says the shipwright. "One that carries. That's a porter."
 
@@ -70,6 +74,7 @@
   "They need somewhere else to do that. Ask me for a place that's meant for
   it."
 
+> numela
 
   "Numela," says the shipwright. "A place for eating. That's a mess hall."
 
@@ -91,6 +96,7 @@
 
   "Oak won't bend by itself. Give the order to make it."
 
+> gallav
 
   "Gallav," says the shipwright. "To make something bend. That's to bend
   something."
@@ -118,15 +124,18 @@
 
   "Left alone, they'll take years. I want a place that makes them dry out."
 
+> hint
 
   The three consonants that you need are in hosik (the washing). Ask again for
   more.
 
+> hint
 
   Weave them as in dubeka (an anvil), whose root is d-b-k. To make it happen,
   double the middle consonant, as in nammal (to feed). Ask again for the
   answer.
 
+> words
 
   d-b-k: striking
     dabak       to strike

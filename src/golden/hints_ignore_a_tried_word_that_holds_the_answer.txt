@@ -1,3 +1,4 @@
+$ tmp/main --yard 3 --job 7
 
   THREE LETTERS BUILD A SHIP
 
@@ -25,6 +26,7 @@
 
   Type a word to say it, or type help.
 
+> vusozar
 
   "Vusozar," says the shipwright. "One that makes someone sew. That's a nail
   that sticks out."
@@ -36,6 +38,7 @@
 
   (That's the right pattern for the job, with another root.)
 
+> gavofihar
 
   "Gavofihar," says the shipwright. "A tool for making something rise. That's
   a crane."
@@ -69,14 +72,17 @@
 
   "I've seen your buttons. Ask me for a sailmaker."
 
+> hint
 
   The three consonants that you need are in gavosiz (a needle). Ask again for
   more.
 
+> hint
 
   Weave them as in pujoh (a hammerer), whose root is p-j-h. Ask again for the
   answer.
 
+> hint
 
   Put v-s-z into 1u2o3, and you get vusoz.
 

@@ -1,3 +1,4 @@
+$ tmp/main --job 10
 
   THREE LETTERS BUILD A SHIP
 
@@ -23,6 +24,7 @@
 
   Type a word to say it, or type help.
 
+> smidja
 
   "Smidja," says the shipwright. "A place for making something burn. That's a
   forge."
@@ -33,6 +35,7 @@
 
   (That's the right pattern for the job, with another root.)
 
+> suneza
 
   "Suneza," says the shipwright. "A place for sleeping. That's a bunkhouse."
 
@@ -55,6 +58,7 @@
 
   (The nails came from a forge: a place for making something burn.)
 
+> job
 
   --- 11 of 13: Rudder -------------------------------------------------------
 
@@ -69,6 +73,7 @@
 
   (The nails came from a forge: a place for making something burn.)
 
+> ruggeza
 
   "Ruggeza," says the shipwright. "A place for making something burn. That's a
   forge."

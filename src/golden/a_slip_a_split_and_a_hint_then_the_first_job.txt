@@ -1,7 +1,6 @@
+$ tmp/main
 
   THREE LETTERS BUILD A SHIP
-
-  This is yard 2, which has a language of its own.
 
   You have come to the yard to learn its language, and the shipwright has
   decided that you may as well be useful. She'll explain things in your
@@ -16,22 +15,35 @@
   An oak trunk lies where the keel should be. It's ten feet too long. You
   overhear:
 
-    romol       to strike. The foreman shouts it at a man with a peg.
-    peramil     a mallet. It's what the man asks for before he'll do it.
-    zolor       to cut. It's chalked on the trunk, beside a line.
+    dabak       to strike. The foreman shouts it at a man with a peg.
+    midabuk     a mallet. It's what the man asks for before he'll do it.
+    kadar       to cut. It's chalked on the trunk, beside a line.
 
   "I can't bite through it. Ask me for a saw."
 
   Type a word to say it, or type help.
 
+> mikadar
 
-  "Datezelif," says the shipwright. "One that makes someone carry. That's a
-  foreman."
+  The shipwright tilts her head. "I hear k-d-r in that, so it's about cutting.
+  But it isn't in any pattern that I know."
 
-  The foreman arrives, carrying nothing.
+> split husseka
 
+    husseka
+    h.ss.k.     root h-s-k: drying out
+    .u..e.a     pattern 1u22e3a: causing place
 
-  "Pezalir," says the shipwright. "A tool for cutting. That's a saw."
+  Together: a place for making something dry out.
+
+> hint
+
+  The three consonants that you need are in kadar (to cut). Ask again for
+  more.
+
+> mikadur
+
+  "Mikadur," says the shipwright. "A tool for cutting. That's a saw."
 
   She brings a saw, and gives you the other end. By noon you have a keel.
 
@@ -43,15 +55,17 @@
   The timber for the ribs has been delivered, to the far end of the yard. You
   overhear:
 
-    remelif     a hammerer. The man with the mallet answers to it.
-    zelerif     a sawyer. They've started calling you this.
-    tozol       to carry. The carter says it, pointing at the timber, and
+    dobik       a hammerer. The man with the mallet answers to it.
+    kodir       a sawyer. They've started calling you this.
+    tarab       to carry. The carter says it, pointing at the timber, and
                 leaves.
 
   "Not with my back, and not with yours. Ask me for someone who carries
   things."
 
+> quit
 
-  The three consonants that you need are in tozol (to carry). Ask again for
-  more.
+  The shipwright waves you off with a mallet. "Come back with more words."
+
+  To go on from this job, start the game with --yard 1 --job 2.
 
