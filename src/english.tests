@@ -4,6 +4,7 @@
 import unicode
 import ./jobs { Job }
 import ./lexicon { all_words }
+import ./playing { first_answer }
 import ./session { Session }
 import ./yards { Yard }
 
@@ -37,15 +38,13 @@ fn everything_printed(yard: Yard) -> Text {
       printed.add(session.respond(language.regular_form(word)))
     }
 
-    printed.add(session.respond(language.regular_form(job.script().answers[0].word)))
+    printed.add(session.respond(language.regular_form(first_answer(job))))
   }
 
   // A later start has some text of its own.
   for job in Job.all {
     var later = Session.new(yard, job)
-    printed.add(
-      later.opening() + later.respond(language.regular_form(job.script().answers[0].word))
-    )
+    printed.add(later.opening() + later.respond(language.regular_form(first_answer(job))))
   }
 
   printed

@@ -1,14 +1,6 @@
 import ./lexicon { causing, plain }
 import ./phrasebook { coinage, finishes, root_of }
-
-fn game_at(job: Job) -> Game {
-  var game = Game.new(lexicon.original)
-  for earlier in Job.all[..Int(job)] {
-    _ = game.say(lexicon.original.yard_form(earlier.script().answers[0].word))
-  }
-
-  game
-}
+import ./playing { first_answer, played_up_to }
 
 test "a near miss is told what it got right" {
   expect nudge(:planks, plain(:dry, :place)) is some(text) and text.contains("made to happen")
@@ -19,7 +11,7 @@ test "a near miss is told what it got right" {
 }
 
 test "hints go from the root to the pattern to the answer" {
-  game = game_at(:planks)
+  game = played_up_to(:planks).game
   expect hint(game, :planks, :root).contains("in hosik (the washing).")
   expect hint(game, :planks, :pattern).contains("as in dubeka (an anvil), whose root is d-b-k.")
   expect hint(game, :planks, :pattern).contains("middle consonant, as in nammal (to feed).")
@@ -28,7 +20,7 @@ test "hints go from the root to the pattern to the answer" {
 
 test "only the last hint names the answer, and its last word finishes the job" {
   job = each(Job.all)
-  var game = game_at(job)
+  var game = played_up_to(job).game
   answer = hint(game, job, :answer).trim_suffix(".").words().last() else panic("no hint")
   expect not hint(game, job, :root).contains(answer)
   expect not hint(game, job, :pattern).contains(answer)
@@ -36,29 +28,19 @@ test "only the last hint names the answer, and its last word finishes the job" {
 }
 
 test "a hint only gives an irregular word that the player has met" {
-  expect not hint(game_at(:nails), :nails, :answer).contains("smidja")
-  expect hint(game_at(:rudder), :rudder, :answer).contains("smidja")
+  expect not hint(played_up_to(:nails).game, :nails, :answer).contains("smidja")
+  expect hint(played_up_to(:rudder).game, :rudder, :answer).contains("smidja")
 }
 
 test "a hint gives an irregular word that the player met by coining it early" {
-  expect hint(game_at(:night), :night, :answer).ends_with("you get mitavvul.")
+  expect hint(played_up_to(:night).game, :night, :answer).ends_with("you get mitavvul.")
 
-  var game = Game.new(lexicon.original)
-  _ = game.say("mitavvul")
-  for job in Job.all[..Int(Job.night)] {
-    _ = game.say(lexicon.original.yard_form(job.script().answers[0].word))
-  }
-
+  game = played_up_to(:night, tried_first: ["mitavvul"]).game
   expect hint(game, :night, :answer).ends_with("the yard says tavu.")
 }
 
 test "a clue isn't another answer to the job, even one that the player coined early" {
-  var game = Game.new(lexicon.original)
-  _ = game.say("vorrin")
-  for job in Job.all[..Int(Job.mast)] {
-    _ = game.say(lexicon.original.yard_form(job.script().answers[0].word))
-  }
-
+  game = played_up_to(:mast, tried_first: ["vorrin"]).game
   expect hint(game, :mast, :root).contains("in mivarun (a ladder).")
   expect hint(game, :mast, :pattern).contains("as in nammal (to feed).")
 }
@@ -70,8 +52,8 @@ fn examples_in(hint: Str) -> List<Word> {
 
 test "a hint's examples are words that the player has met, and show what it says they do" {
   job = each(Job.all)
-  game = game_at(job)
-  wanted = job.script().answers[0].word
+  game = played_up_to(job).game
+  wanted = first_answer(job)
   roots = examples_in(hint(game, job, :root))
   expect roots is [relative] and relative.idea == wanted.idea
 

@@ -4,7 +4,8 @@
 import ./grammar { Shape, is_vowel }
 import ./jobs { Job }
 import ./lexicon { Word, causing, plain }
-import ./screen { entries, unwrapped }
+import ./playing { each_quarter_of_the_yards, finish_job, first_answer }
+import ./screen { entries, fits_the_screen, unwrapped }
 import ./senses { sense }
 import ./session { Session }
 import ./yards { Yard }
@@ -139,7 +140,7 @@ fn Learner.new(yard: Yard, start: Job = :keel) -> Learner {
 
 fn Learner.say(edit self, line: Str) -> Text {
   @reply = @session.respond(line)
-  expect @reply.lines().all(row => row.size <= 78)
+  expect fits_the_screen(@reply)
   @clues.append(clues_in(@reply))
   unwrapped(@reply)
 }
@@ -151,7 +152,7 @@ fn Learner.coinage(self, word: Word) -> Text {
 
 // Finishes the jobs from the first up to, but not including, the second.
 fn Learner.work(edit self, from: Job, until: Job) {
-  for job in Job.all[Int(from)..Int(until)] { _ = @say(@coinage(job.script().answers[0].word)) }
+  for job in Job.all[Int(from)..Int(until)] { _ = @say(@coinage(first_answer(job))) }
 }
 
 fn expect_every_answer_coined(yard: Yard, start: Job) {
@@ -170,8 +171,7 @@ fn expect_every_answer_coined(yard: Yard, start: Job) {
 
 test "in every yard, a learner coins every answer from the screen alone, and launches the ship" {
   set_time_limit(120s)
-  first = each(1, 251, 501, 751)
-  for yard in first..min(first + 250, 1000) { expect_every_answer_coined(yard, :keel) }
+  for yard in each_quarter_of_the_yards() { expect_every_answer_coined(yard, :keel) }
 }
 
 test "a learner can start at any job" {
@@ -180,8 +180,7 @@ test "a learner can start at any job" {
 
 test "in every yard, a learner can start at a later job" {
   set_time_limit(120s)
-  first = each(1, 251, 501, 751)
-  for yard in first..min(first + 250, 1000) {
+  for yard in each_quarter_of_the_yards() {
     // The mark of causing goes by the yard's number modulo 3, so each mark meets each job.
     expect_every_answer_coined(yard, Job.all[1 + yard / 3 % 12])
   }
@@ -281,6 +280,6 @@ test "a job shows all that's overheard, when it begins and when it's asked for a
       expect unwrapped(shown).contains(script.request)
     }
 
-    reply = session.respond(lexicon.original.yard_form(script.answers[0].word))
+    reply = finish_job(edit session)
   }
 }

@@ -1,4 +1,5 @@
 import server/scenarios { becomes_true, run_command, start_command }
+import ./playing { first_answer }
 
 test "each line is answered before the next is typed" with scenarios {
   scenarios.run(main, autostart: false, () => {
@@ -152,7 +153,7 @@ test "the options that quit gives lead back to the same job, in the same languag
     // Each sitting does one job, and the next is started just as it says.
     var args = "--yard {yard}", left = ""
     for job in Job.all {
-      answer = language.spell(job.script().answers[0].word)
+      answer = language.spell(first_answer(job))
       printed = run_command(args, input: "job\n{answer}\njob\nquit\n").stdout
       replies = printed.split_text("\n\n\n").list()
       if job != :keel { expect replies[1] == left }

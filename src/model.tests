@@ -3,7 +3,7 @@
 import ./jobs { Job }
 import ./lexicon { Irregular, Word, all_words }
 import ./phrasebook { Spelling, answers_to, finishes }
-import ./screen { entries, paragraphs, unwrapped }
+import ./screen { entries, fits_the_screen, paragraphs, unwrapped }
 import ./senses { sense }
 import ./session { Session }
 import ./yards { Yard }
@@ -175,7 +175,7 @@ fn play(yard: Yard, moves: [Move], start: Job = :keel) {
       all_words().first_where(word => line == model.coinage(word) or line == model.yard_word(word))
     news = if said is some(word) { model.say(word) } else { News {} }
     reply = session.respond(line)
-    expect reply.lines().all(row => row.size <= 78)
+    expect fits_the_screen(reply)
     model.expect_news(reply, news)
     model.expect_reminder(reply)
     model.expect_state(session)

@@ -71,6 +71,12 @@ pub fn answers_to(job: Job) -> List<(Str, Str)> {
   }
 }
 
+// One answer to each job, in order.
+pub const walkthrough: List<Text> = [
+  "mikadur", "torib", "numela", "gallav", "husseka", "ruggeza", "mivarrun", "zolif", "mitavvul",
+  "misanuz", "smidja", "yoddil", "pallam",
+]
+
 // Returns the words that are overheard at a job, and what the player is told that they mean.
 table overheard_at(job: Job) -> Str {
   :keel   => "dabak: to strike; midabuk: a mallet; kadar: to cut"

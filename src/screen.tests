@@ -3,6 +3,8 @@
 // Returns the reply on one line, so that a test doesn't depend on where it wraps.
 pub fn unwrapped(reply: Str) -> Text { reply.words().list().join(" ") }
 
+pub fn fits_the_screen(reply: Str) -> Bool { reply.lines().all(row => row.size <= 78) }
+
 pub fn paragraphs(reply: Str) -> List<Text> {
   reply.split_text("\n\n").map(block => unwrapped(block)).filter(block => not block.is_empty())
 }

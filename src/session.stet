@@ -13,7 +13,7 @@ import ./yards { Yard }
 
 pub type Session {
   yard: Yard,
-  game: Game,
+  pub readonly game: Game,
   echoed: Size = 0,  // how many of the adopted words the crew have been heard using
   next_hint: hints.Level = :root,
   pub readonly is_over: Bool = false,

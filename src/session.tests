@@ -1,13 +1,12 @@
 import ./lexicon { Irregular }
-import ./phrasebook { Spelling, coinage, finishes, yard_word }
-import ./screen { paragraphs, unwrapped }
+import ./phrasebook { Spelling, coinage, finishes, walkthrough, yard_word }
+import ./playing { each_quarter_of_the_yards, enter, finish_job, first_answer, played_up_to }
+import ./screen { fits_the_screen, paragraphs, unwrapped }
 import ./senses { sense }
-
-fn Session.reply(edit self, line: Str) -> Text { unwrapped(@respond(line)) }
 
 test "a coinage is interpreted, and brought" {
   var session = Session.new()
-  expect session.reply("mizaluf")
+  expect enter(edit session, "mizaluf")
     == "\"Mizaluf,\" says the shipwright. \"A tool for sewing. That's a needle.\" "
       + "She brings a needle that you could moor a dinghy to. "
       + "(That's the right pattern for the job, with another root.)"
@@ -15,44 +14,38 @@ test "a coinage is interpreted, and brought" {
 
 test "the regular form of an irregular word is understood, and corrected" {
   var session = Session.new()
-  reply = session.reply("mitavvul")
+  reply = enter(edit session, "mitavvul")
   expect reply.contains("we say tavu.") and reply.contains("She brings a lantern")
-  expect not session.reply("tavu").contains("we say")
+  expect not enter(edit session, "tavu").contains("we say")
 }
 
 test "she says how much of a strange word she could follow" {
   var session = Session.new()
-  expect session.reply("mibattuz").contains("It's a tool for making something do b-t-z.")
-  expect session.reply("mikadar").contains("I hear k-d-r in that, so it's about cutting.")
-  expect session.reply("saw").contains("shrugs")
+  expect enter(edit session, "mibattuz").contains("It's a tool for making something do b-t-z.")
+  expect enter(edit session, "mikadar").contains("I hear k-d-r in that, so it's about cutting.")
+  expect enter(edit session, "saw").contains("shrugs")
 }
 
 test "any bytes get a reply of plain text that fits the screen" (line: List<u8>) {
   var session = Session.new()
   reply = session.respond(line)
-  expect not reply.is_blank()
-  expect reply.lines().all(row => row.size <= 78 and row.bytes.all(byte => ' ' <= byte <= '~'))
+  expect not reply.is_blank() and fits_the_screen(reply)
+  expect reply.lines().all(row => row.bytes.all(byte => ' ' <= byte <= '~'))
 }
-
-// These are spelled out by hand, so that they check the grammar too.
-const walkthrough: List<Text> = [
-  "mikadur", "torib", "numela", "gallav", "husseka", "ruggeza", "mivarrun", "zolif", "mitavvul",
-  "misanuz", "smidja", "yoddil", "pallam",
-]
 
 test "a finished job leads to the next" {
   var session = Session.new()
   expect session.opening().contains("Ask me for a saw.")
-  reply = session.reply("mikadur")
+  reply = enter(edit session, "mikadur")
   expect reply.contains("you have a keel") and reply.contains("tarab to carry.")
-  expect reply.ends_with(session.reply("job"))
+  expect reply.ends_with(enter(edit session, "job"))
 }
 
 test "the game is over when the ship is launched, and no sooner" {
   var session = Session.new()
   for word in walkthrough {
     expect not session.is_over
-    _ = session.reply(word)
+    _ = enter(edit session, word)
   }
 
   expect session.is_over
@@ -60,44 +53,44 @@ test "the game is over when the ship is launched, and no sooner" {
 
 test "a useful invention is adopted once, and comes back in the crew's mouths" {
   var session = Session.new()
-  expect session.reply("mitarub").contains("She chalks mitarub on the yard wall.")
-  expect not session.reply("mitarub").contains("chalks")
-  expect session.reply("words").contains("mitarub a wheelbarrow (your word, adopted)")
-  expect session.reply("words").contains("You have given the yard 1 of the 31 words")
-  expect session.reply("mikadur").contains("whose turn it is with the mitarub")
-  expect not session.reply("torib").contains("mitarub")
+  expect enter(edit session, "mitarub").contains("She chalks mitarub on the yard wall.")
+  expect not enter(edit session, "mitarub").contains("chalks")
+  expect enter(edit session, "words").contains("mitarub a wheelbarrow (your word, adopted)")
+  expect enter(edit session, "words").contains("You have given the yard 1 of the 31 words")
+  expect enter(edit session, "mikadur").contains("whose turn it is with the mitarub")
+  expect not enter(edit session, "torib").contains("mitarub")
 }
 
 test "a word that was adopted earlier comes back, even after the job that it finishes" {
   var session = Session.new()
-  for word in ["mitarub", "migaluv", "numela", "mikadur", "torib"] { _ = session.reply(word) }
-  expect session.reply("numela").contains("Later, a stranger asks the way to the numela")
+  for word in ["mitarub", "migaluv", "numela", "mikadur", "torib"] { _ = enter(edit session, word) }
+  expect enter(edit session, "numela").contains("Later, a stranger asks the way to the numela")
 }
 
 test "she doesn't say that the yard has no word for a mess hall after adopting one" {
-  var session = session_at(:timber)
-  expect session.reply("numela").contains("She chalks numela on the yard wall.")
-  reply = session.reply("torib")
+  var session = played_up_to(:timber)
+  expect enter(edit session, "numela").contains("She chalks numela on the yard wall.")
+  reply = enter(edit session, "torib")
   expect reply.contains("asks the way to the numela") and reply.contains("3 of 13: Lunch")
   expect not reply.contains("never had")
 }
 
 test "a word that has only just been adopted waits for the next job" {
-  var session = session_at(:lunch)
-  expect not session.reply("numela").contains("Later,")
-  expect session.reply("gallav").contains("Later, a stranger asks the way to the numela")
+  var session = played_up_to(:lunch)
+  expect not enter(edit session, "numela").contains("Later,")
+  expect enter(edit session, "gallav").contains("Later, a stranger asks the way to the numela")
 }
 
 test "a curiosity is understood, but not adopted" {
   var session = Session.new()
-  reply = session.reply("golliv")
+  reply = enter(edit session, "golliv")
   expect reply.contains("That's a king.") and reply.contains("I knew what you meant")
   expect session.game.adopted.is_empty()
 }
 
 test "the ending lists the adopted words" {
   var session = Session.new(), reply = ""
-  for word in walkthrough { reply = session.reply(word) }
+  for word in walkthrough { reply = enter(edit session, word) }
   expect reply.contains(
     "numela a mess hall husseka a drying shed mivarrun a crane misanuz a hammock yoddil a shanty"
   )
@@ -106,29 +99,25 @@ test "the ending lists the adopted words" {
 
 test "hints start again with each job" {
   var session = Session.new()
-  expect session.reply("hint").contains("in kadar")
-  expect session.reply("kodir").contains("right root")
-  expect session.reply("hint").contains("as in midabuk")
-  expect session.reply("hint").contains("you get mikadur")
-  expect session.reply("hint").contains("you get mikadur")
-  _ = session.reply("mikadur")
-  expect session.reply("hint").contains("in tarab")
+  expect enter(edit session, "hint").contains("in kadar")
+  expect enter(edit session, "kodir").contains("right root")
+  expect enter(edit session, "hint").contains("as in midabuk")
+  expect enter(edit session, "hint").contains("you get mikadur")
+  expect enter(edit session, "hint").contains("you get mikadur")
+  _ = enter(edit session, "mikadur")
+  expect enter(edit session, "hint").contains("in tarab")
 }
 
 test "looking things up doesn't start the hints again" {
   var session = Session.new()
-  _ = session.reply("hint")
-  _ = session.reply(each("job", "words", "grid", "ship", "help", "split kadar", "oven", ""))
-  expect session.reply("hint").contains("as in midabuk")
+  _ = enter(edit session, "hint")
+  _ = enter(edit session, each("job", "words", "grid", "ship", "help", "split kadar", "oven", ""))
+  expect enter(edit session, "hint").contains("as in midabuk")
 }
 
-fn session_at(job: Job) -> Session {
-  var session = Session.new()
-  for word in walkthrough[..Int(job)] { _ = session.respond(word) }
-  session
+fn first_two_hints(edit session: Session) -> Text {
+  "{enter(edit session, "hint")} {enter(edit session, "hint")}"
 }
-
-fn Session.first_two_hints(edit self) -> Text { "{@reply("hint")} {@reply("hint")}" }
 
 test "whichever word was said early, the first two hints are unchanged, and hold no answer" {
   early = each(lexicon.all_words())
@@ -137,8 +126,8 @@ test "whichever word was said early, the first two hints are unchanged, and hold
   for job in Job.all[session.game.jobs_done..] {
     expect session.game.job() == job
     var fresh = Session.new(start: job)
-    hints = session.first_two_hints()
-    expect hints == fresh.first_two_hints()
+    hints = first_two_hints(edit session)
+    expect hints == first_two_hints(edit fresh)
 
     text = hints.lower_ascii()
     for answer in lexicon.all_words().filter(word => finishes(job, word)) {
@@ -149,13 +138,11 @@ test "whichever word was said early, the first two hints are unchanged, and hold
   }
 }
 
-fn fits_the_screen(reply: Str) -> Bool { reply.lines().all(row => row.size <= 78) }
-
 test "at every job, every coinage is answered with what it means" {
-  start = session_at(each(Job.all))
+  start = played_up_to(each(Job.all))
   for word in lexicon.all_words() {
     var session = copy start
-    reply = session.reply(lexicon.original.regular_form(word).utf8_lossy())
+    reply = enter(edit session, lexicon.original.regular_form(word).utf8_lossy())
     expect reply.lower_ascii().contains("{sense(word).gloss}.\"")
   }
 }
@@ -179,7 +166,7 @@ test "however the game is played, irregular words keep their forms and the ship 
   start: Job,
   moves: List<Move>,
 ) {
-  var session = session_at(start)
+  var session = played_up_to(start)
   for move in moves + List.filled(Job.all.size, Move.solve) {
     if session.is_over { break }
     reply = session.respond(move.line(session))
@@ -197,7 +184,7 @@ test "however the game is played, irregular words keep their forms and the ship 
 }
 
 test "looking things up, and lines that aren't understood, leave the game as it was" {
-  var session = session_at(:planks)
+  var session = played_up_to(:planks)
   was = copy session.game
   _ = session.respond(
     each("grid", "words", "job", "ship", "hint", "help", "", "two words", "oven", "mibatuz")
@@ -208,7 +195,7 @@ test "looking things up, and lines that aren't understood, leave the game as it 
 test "splitting a word doesn't say it" {
   var session = Session.new()
   word = each("mikadur", "mitarub")  // the first job's answer, and a useful word
-  expect session.reply("split {word}").starts_with("{word} ")
+  expect enter(edit session, "split {word}").starts_with("{word} ")
   expect session.game == Game.new(lexicon.original)
 }
 
@@ -222,10 +209,7 @@ test "any yard but the first is named after the title" {
 test "the launch ends by naming the next yard" {
   (yard, next) = each((1, 2), (7, 8), (998, 999), (999, 1))
   var session = Session.new(yard), reply = ""
-  for job in Job.all {
-    reply = session.respond(session.game.language.yard_form(job.script().answers[0].word))
-  }
-
+  for _ in Job.all { reply = finish_job(edit session) }
   expect paragraphs(reply).last()
     == "Every yard on this coast has a language of its own. "
       + "For the next one, start the game with --yard {next}."
@@ -233,8 +217,7 @@ test "the launch ends by naming the next yard" {
 
 test "in every yard, each word is brought, split and corrected in the yard's own words" {
   set_time_limit(120s)
-  first = each(1, 251, 501, 751)
-  for yard in first..min(first + 250, 1000) {
+  for yard in each_quarter_of_the_yards() {
     var session = Session.new(yard)
     for word, spelling in phrasebook.spellings_in(yard) {
       Spelling { coined, said } = spelling
@@ -289,10 +272,10 @@ test "in any yard, the first two hints are a fresh start's, whatever has been sa
 ) {
   var session = Session.new(yard, start)
   language = copy session.game.language
-  for word in said + Job.all.map(job => job.script().answers[0].word) {
+  for word in said + Job.all.map(first_answer) {
     job = session.game.job() else break
     var onlooker = copy session, fresh = Session.new(yard, job)
-    expect onlooker.first_two_hints() == fresh.first_two_hints()
+    expect first_two_hints(edit onlooker) == first_two_hints(edit fresh)
     _ = session.respond(language.regular_form(word))
   }
 }
@@ -301,7 +284,7 @@ test "another yard's word is judged by this yard's roots and patterns" {
   var session = Session.new(each(2, 3, 4))
   was = copy session.game
   for _, spelling in phrasebook.spellings_in(1) {
-    reply = session.reply(spelling.said)
+    reply = enter(edit session, spelling.said)
     expect ["shrugs", "isn't in any pattern", "isn't a root"].any(phrase => reply.contains(phrase))
   }
 
@@ -313,24 +296,24 @@ test "a game that starts at the ribs has a keel, and no word of the player's" {
   opening = unwrapped(session.opening())
   expect opening.contains("--- 4 of 13: Ribs ---")
   expect not ["oak trunk", "timber", "lunch"].any(story => opening.lower_ascii().contains(story))
-  expect session.reply("ship") == `========================= /\ /\ /\`
-  expect session.reply("words")
+  expect enter(edit session, "ship") == `========================= /\ /\ /\`
+  expect enter(edit session, "words")
     .ends_with("You have given the yard 0 of the 31 words that it was missing.")
 
-  reply = session.reply("gallav")
+  reply = enter(edit session, "gallav")
   expect reply.contains("5 of 13: Planks") and not reply.contains("Later,")
-  expect session.reply("quit").ends_with("start the game with --yard 1 --job 5.")
+  expect enter(edit session, "quit").ends_with("start the game with --yard 1 --job 5.")
 }
 
 test "a later start shows only its own job, and the ship as the earlier jobs left it" {
   start = each(Job.all)
-  var started = Session.new(start: start), played = session_at(start)
+  var started = Session.new(start: start), played = played_up_to(start)
   opening = unwrapped(started.opening())
   for job in Job.all {
     expect opening.contains(job.script().setting) == (job == start)
   }
 
-  expect opening.contains(played.reply("job"))
+  expect opening.contains(enter(edit played, "job"))
   expect started.respond("ship") == played.respond("ship")
 }
 
@@ -350,12 +333,12 @@ test "in every yard, quit names the yard and the job in hand, from the second jo
   farewell = "\n  The shipwright waves you off with a mallet. \"Come back with more words.\"\n\n"
   for yard in 1..=999 {
     var session = Session.new(yard)
-    for index, job in Job.all {
+    for index in 0..Job.all.size {
       way_back =
         "  To go on from this job, start the game with --yard {yard} --job {index + 1}.\n\n"
       var leaver = copy session
       expect leaver.respond("quit") == if index == 0 { farewell } else { farewell + way_back }
-      _ = session.respond(session.game.language.yard_form(job.script().answers[0].word))
+      _ = finish_job(edit session)
     }
   }
 }
@@ -368,20 +351,20 @@ test "the rudder says where the nails came from, if the game started after them"
   var reply = unwrapped(session.opening())
   for job in Job.all[Int(start)..] {
     is_due = job == :rudder and Int(start) > Int(Job.nails)
-    for shown in [reply, session.reply("job")] {
+    for shown in [reply, enter(edit session, "job")] {
       expect shown.contains(reminder) == is_due
       if is_due {
         expect not shown.contains("smidja") and not shown.contains("ruggeza")
       }
     }
 
-    reply = session.reply(walkthrough[Int(job)])
+    reply = enter(edit session, walkthrough[Int(job)])
   }
 }
 
 test "the rudder explains the nails even to a player who has asked for a forge" {
   var session = Session.new(start: :rest)
-  expect session.reply("ruggeza").contains("we say smidja")
-  reply = session.reply("misanuz")
+  expect enter(edit session, "ruggeza").contains("we say smidja")
+  reply = enter(edit session, "misanuz")
   expect reply.contains("11 of 13: Rudder") and reply.contains(reminder)
 }

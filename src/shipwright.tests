@@ -1,21 +1,16 @@
 // These go through a whole session, since what matters is what reaches the player.
 import ./jobs { Job }
-import ./phrasebook { answers_to, coinage, finishes, yard_word }
-import ./screen { paragraphs, unwrapped }
+import ./phrasebook { coinage, finishes, yard_word }
+import ./playing { enter, played_up_to }
+import ./screen { paragraphs }
 import ./session { Session }
 
-fn session_at(job: Job) -> Session {
-  var session = Session.new()
-  for earlier in Job.all[..Int(job)] { _ = session.respond(answers_to(earlier)[0].0) }
-  session
-}
-
 test "at every job, a word is corrected just when the yard says it another way, every time" {
-  start = session_at(each(Job.all))
+  start = played_up_to(each(Job.all))
   for word in lexicon.all_words() {
     var session = copy start
     for said in [coinage(word), yard_word(word), coinage(word)] {
-      reply = unwrapped(session.respond(said))
+      reply = enter(edit session, said)
       expect reply.contains("you said it as we do") == (said != coinage(word))
       if said == yard_word(word) {
         expect not reply.contains("but we say")
@@ -28,7 +23,7 @@ test "at every job, a word is corrected just when the yard says it another way, 
 
 test "at every job, she brings what was asked for in either form, and nothing else" {
   job = each(Job.all)
-  start = session_at(job)
+  start = played_up_to(job)
   words = lexicon.all_words()
   deeds = words.map(word => sense(word).scene)
     + Job.all.flat_map(any_job => any_job.script().answers.map(answer => answer.outcome))
@@ -64,7 +59,7 @@ test "a strange root's pattern is understood, and nothing is brought" {
     ("butteza", "a place for making something do"),
   )
   var session = Session.new()
-  expect unwrapped(session.respond(said))
+  expect enter(edit session, said)
     == "\"That's well built,\" says the shipwright. \"It's {meaning} b-t-z. "
       + "But b-t-z isn't a root that we have in this yard, so I can't fetch it.\""
 }
@@ -78,5 +73,5 @@ test "each correction tells its own word's history" {
     ("morik", "we say usta. It's a title."),
   )
   var session = Session.new()
-  expect unwrapped(session.respond(said)).contains(history)
+  expect enter(edit session, said).contains(history)
 }
