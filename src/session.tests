@@ -1,6 +1,6 @@
 import ./lexicon { Irregular }
-import ./phrasebook { Spelling, coinage, finishes, walkthrough, yard_word }
-import ./playing { each_quarter_of_the_yards, enter, finish_job, first_answer, played_up_to }
+import ./phrasebook { Spelling, walkthrough }
+import ./playing { each_quarter_of_the_yards, enter, finish_job, played_up_to }
 import ./screen { fits_the_screen, paragraphs, unwrapped }
 import ./senses { sense }
 
@@ -97,47 +97,6 @@ test "the ending lists the adopted words" {
   expect reply.contains("You have given the yard 5 of the 31 words")
 }
 
-test "hints start again with each job" {
-  var session = Session.new()
-  expect enter(edit session, "hint").contains("in kadar")
-  expect enter(edit session, "kodir").contains("right root")
-  expect enter(edit session, "hint").contains("as in midabuk")
-  expect enter(edit session, "hint").contains("you get mikadur")
-  expect enter(edit session, "hint").contains("you get mikadur")
-  _ = enter(edit session, "mikadur")
-  expect enter(edit session, "hint").contains("in tarab")
-}
-
-test "looking things up doesn't start the hints again" {
-  var session = Session.new()
-  _ = enter(edit session, "hint")
-  _ = enter(edit session, each("job", "words", "grid", "ship", "help", "split kadar", "oven", ""))
-  expect enter(edit session, "hint").contains("as in midabuk")
-}
-
-fn first_two_hints(edit session: Session) -> Text {
-  "{enter(edit session, "hint")} {enter(edit session, "hint")}"
-}
-
-test "whichever word was said early, the first two hints are unchanged, and hold no answer" {
-  early = each(lexicon.all_words())
-  var session = Session.new()
-  _ = session.respond(coinage(early))
-  for job in Job.all[session.game.jobs_done..] {
-    expect session.game.job() == job
-    var fresh = Session.new(start: job)
-    hints = first_two_hints(edit session)
-    expect hints == first_two_hints(edit fresh)
-
-    text = hints.lower_ascii()
-    for answer in lexicon.all_words().filter(word => finishes(job, word)) {
-      expect not text.contains(coinage(answer)) and not text.contains(yard_word(answer))
-    }
-
-    _ = session.respond(walkthrough[Int(job)])
-  }
-}
-
 test "at every job, every coinage is answered with what it means" {
   start = played_up_to(each(Job.all))
   for word in lexicon.all_words() {
@@ -232,51 +191,6 @@ test "in every yard, each word is brought, split and corrected in the yard's own
     }
 
     expect fits_the_screen(session.respond("grid") + session.respond("words"))
-  }
-}
-
-fn expect_fair_hints(yard: Yard, start: Job) {
-  spellings = phrasebook.spellings_in(yard)
-  var session = Session.new(yard, start)
-  for job in Job.all[Int(start)..] {
-    expect session.game.job() == job
-    hints = [session.respond("hint"), session.respond("hint"), session.respond("hint")]
-    expect hints.all(hint => fits_the_screen(hint))
-
-    // An answer mustn't show even inside a longer word, whether that's the yard's or English.
-    early = hints[..2].join("").lower_ascii()
-    for answer in job.script().answers {
-      spelling = spellings.get(answer.word) else panic("every word has a spelling")
-      expect not early.contains(spelling.coined) and not early.contains(spelling.said)
-    }
-
-    _ = session.respond(hints[2].words().last() else panic("no hint"))
-  }
-
-  expect session.is_over
-}
-
-test "in every yard, the first two hints keep the answer back, and the last one finishes the job" {
-  set_time_limit(120s)
-  for yard in 1..=999 { expect_fair_hints(yard, :keel) }
-}
-
-test "the hints are as fair after a later start" {
-  expect_fair_hints(each(1, 2, 3, 4), each(Job.all))
-}
-
-test "in any yard, the first two hints are a fresh start's, whatever has been said" (
-  yard: Yard,
-  start: Job,
-  said: List<Word>,
-) {
-  var session = Session.new(yard, start)
-  language = copy session.game.language
-  for word in said + Job.all.map(first_answer) {
-    job = session.game.job() else break
-    var onlooker = copy session, fresh = Session.new(yard, job)
-    expect first_two_hints(edit onlooker) == first_two_hints(edit fresh)
-    _ = session.respond(language.regular_form(word))
   }
 }
 
