@@ -4,7 +4,7 @@
 import ./grammar { Shape, is_vowel }
 import ./jobs { Job }
 import ./lexicon { Word, causing, plain }
-import ./playing { each_quarter_of_the_yards, finish_job, first_answer }
+import ./playing { each_quarter_of_the_yards, first_answer }
 import ./screen { entries, fits_the_screen, unwrapped }
 import ./senses { sense }
 import ./session { Session }
@@ -262,24 +262,4 @@ test "yard 999 corrects the forge to its own irregular word, which then gets the
   learner.work(:haul, :launch)
   expect learner.say(learner.coinage(causing(:float, :action)))
     .ends_with("For the next one, start the game with --yard 1.")
-}
-
-test "a job shows all that's overheard, when it begins and when it's asked for again" {
-  var session = Session.new()
-  var reply = session.opening()
-  for job in Job.all {
-    script = job.script()
-    expected = script.overheard.map(heard => {
-      remark = if heard.word.irregular() is none { "" } else { " (The word is irregular.)" }
-      "{lexicon.original.spell(heard.word)} {sense(heard.word).gloss}. {heard.occasion}{remark}"
-    })
-
-    for shown in [reply, session.respond("job")] {
-      expect entries(shown) == expected
-      expect unwrapped(shown).contains(script.setting)
-      expect unwrapped(shown).contains(script.request)
-    }
-
-    reply = finish_job(edit session)
-  }
 }

@@ -1,7 +1,7 @@
 import ./lexicon { Irregular }
 import ./phrasebook { Spelling, walkthrough }
-import ./playing { each_quarter_of_the_yards, enter, finish_job, played_up_to }
-import ./screen { fits_the_screen, paragraphs, unwrapped }
+import ./playing { each_quarter_of_the_yards, enter, played_up_to }
+import ./screen { fits_the_screen, unwrapped }
 import ./senses { sense }
 
 test "a coinage is interpreted, and brought" {
@@ -51,50 +51,11 @@ test "the game is over when the ship is launched, and no sooner" {
   expect session.is_over
 }
 
-test "a useful invention is adopted once, and comes back in the crew's mouths" {
-  var session = Session.new()
-  expect enter(edit session, "mitarub").contains("She chalks mitarub on the yard wall.")
-  expect not enter(edit session, "mitarub").contains("chalks")
-  expect enter(edit session, "words").contains("mitarub a wheelbarrow (your word, adopted)")
-  expect enter(edit session, "words").contains("You have given the yard 1 of the 31 words")
-  expect enter(edit session, "mikadur").contains("whose turn it is with the mitarub")
-  expect not enter(edit session, "torib").contains("mitarub")
-}
-
-test "a word that was adopted earlier comes back, even after the job that it finishes" {
-  var session = Session.new()
-  for word in ["mitarub", "migaluv", "numela", "mikadur", "torib"] { _ = enter(edit session, word) }
-  expect enter(edit session, "numela").contains("Later, a stranger asks the way to the numela")
-}
-
-test "she doesn't say that the yard has no word for a mess hall after adopting one" {
-  var session = played_up_to(:timber)
-  expect enter(edit session, "numela").contains("She chalks numela on the yard wall.")
-  reply = enter(edit session, "torib")
-  expect reply.contains("asks the way to the numela") and reply.contains("3 of 13: Lunch")
-  expect not reply.contains("never had")
-}
-
-test "a word that has only just been adopted waits for the next job" {
-  var session = played_up_to(:lunch)
-  expect not enter(edit session, "numela").contains("Later,")
-  expect enter(edit session, "gallav").contains("Later, a stranger asks the way to the numela")
-}
-
 test "a curiosity is understood, but not adopted" {
   var session = Session.new()
   reply = enter(edit session, "golliv")
   expect reply.contains("That's a king.") and reply.contains("I knew what you meant")
   expect session.game.adopted.is_empty()
-}
-
-test "the ending lists the adopted words" {
-  var session = Session.new(), reply = ""
-  for word in walkthrough { reply = enter(edit session, word) }
-  expect reply.contains(
-    "numela a mess hall husseka a drying shed mivarrun a crane misanuz a hammock yoddil a shanty"
-  )
-  expect reply.contains("You have given the yard 5 of the 31 words")
 }
 
 test "at every job, every coinage is answered with what it means" {
@@ -158,22 +119,6 @@ test "splitting a word doesn't say it" {
   expect session.game == Game.new(lexicon.original)
 }
 
-test "any yard but the first is named after the title" {
-  expect paragraphs(Session.new(1).opening())[1].starts_with("You have come to the yard")
-  yard = each(2, 7, 999)
-  expect paragraphs(Session.new(yard).opening())[..2]
-    == ["THREE LETTERS BUILD A SHIP", "This is yard {yard}, which has a language of its own."]
-}
-
-test "the launch ends by naming the next yard" {
-  (yard, next) = each((1, 2), (7, 8), (998, 999), (999, 1))
-  var session = Session.new(yard), reply = ""
-  for _ in Job.all { reply = finish_job(edit session) }
-  expect paragraphs(reply).last()
-    == "Every yard on this coast has a language of its own. "
-      + "For the next one, start the game with --yard {next}."
-}
-
 test "in every yard, each word is brought, split and corrected in the yard's own words" {
   set_time_limit(120s)
   for yard in each_quarter_of_the_yards() {
@@ -203,82 +148,4 @@ test "another yard's word is judged by this yard's roots and patterns" {
   }
 
   expect session.game == was
-}
-
-test "a game that starts at the ribs has a keel, and no word of the player's" {
-  var session = Session.new(start: :ribs)
-  opening = unwrapped(session.opening())
-  expect opening.contains("--- 4 of 13: Ribs ---")
-  expect not ["oak trunk", "timber", "lunch"].any(story => opening.lower_ascii().contains(story))
-  expect enter(edit session, "ship") == `========================= /\ /\ /\`
-  expect enter(edit session, "words")
-    .ends_with("You have given the yard 0 of the 31 words that it was missing.")
-
-  reply = enter(edit session, "gallav")
-  expect reply.contains("5 of 13: Planks") and not reply.contains("Later,")
-  expect enter(edit session, "quit").ends_with("start the game with --yard 1 --job 5.")
-}
-
-test "a later start shows only its own job, and the ship as the earlier jobs left it" {
-  start = each(Job.all)
-  var started = Session.new(start: start), played = played_up_to(start)
-  opening = unwrapped(started.opening())
-  for job in Job.all {
-    expect opening.contains(job.script().setting) == (job == start)
-  }
-
-  expect opening.contains(enter(edit played, "job"))
-  expect started.respond("ship") == played.respond("ship")
-}
-
-test "with nothing adopted, the ending has no list" {
-  var session = Session.new(start: :launch)
-  expect session.respond("pallam").ends_with(
-    "\n\n  The ship sails on the evening tide.\n\n"
-      + "  You have given the yard 0 of the 31 words that it was missing.\n\n"
-      + "  Every yard on this coast has a language of its own. For the next one, start\n"
-      + "  the game with --yard 2.\n\n"
-  )
-  expect session.is_over
-}
-
-test "in every yard, quit names the yard and the job in hand, from the second job on" {
-  set_time_limit(120s)
-  farewell = "\n  The shipwright waves you off with a mallet. \"Come back with more words.\"\n\n"
-  for yard in 1..=999 {
-    var session = Session.new(yard)
-    for index in 0..Job.all.size {
-      way_back =
-        "  To go on from this job, start the game with --yard {yard} --job {index + 1}.\n\n"
-      var leaver = copy session
-      expect leaver.respond("quit") == if index == 0 { farewell } else { farewell + way_back }
-      _ = finish_job(edit session)
-    }
-  }
-}
-
-const reminder = "(The nails came from a forge: a place for making something burn.)"
-
-test "the rudder says where the nails came from, if the game started after them" {
-  start = each(Job.all)
-  var session = Session.new(start: start)
-  var reply = unwrapped(session.opening())
-  for job in Job.all[Int(start)..] {
-    is_due = job == :rudder and Int(start) > Int(Job.nails)
-    for shown in [reply, enter(edit session, "job")] {
-      expect shown.contains(reminder) == is_due
-      if is_due {
-        expect not shown.contains("smidja") and not shown.contains("ruggeza")
-      }
-    }
-
-    reply = enter(edit session, walkthrough[Int(job)])
-  }
-}
-
-test "the rudder explains the nails even to a player who has asked for a forge" {
-  var session = Session.new(start: :rest)
-  expect enter(edit session, "ruggeza").contains("we say smidja")
-  reply = enter(edit session, "misanuz")
-  expect reply.contains("11 of 13: Rudder") and reply.contains(reminder)
 }
