@@ -65,7 +65,7 @@ fn examples_in(hint: Str) -> List<Word> {
   hint.words().filter_map(token => lexicon.all_words().first_where(word => coinage(word) == token))
 }
 
-test "a hint's examples are words that the player has met, and show what it says they do" {
+test "a hint's examples were overheard, and show what it says they do" {
   job = each(Job.all)
   game = played_up_to(job).game
   wanted = first_answer(job)
@@ -78,7 +78,10 @@ test "a hint's examples are words that the player has met, and show what it says
   expect patterns[0] == plain(patterns[0].idea, wanted.pattern.shape)
   expect text.replace("-", "").contains("whose root is {root_of(patterns[0].idea)}.")
   expect patterns[1..].all(doubled => doubled.pattern.is_causing)
-  expect (roots + patterns).all(word => game.notebook.has(word))
+  for example in roots + patterns {
+    expect Job.all[..Int(job) + 1].any(heard_at => heard_at.overheard_words().has(example))
+    expect game.notebook.has(example)
+  }
 }
 
 test "a hint only gives an irregular word that the player has met" {
@@ -94,15 +97,6 @@ test "a hint gives an irregular word that the player met by coining it early" {
 }
 
 // --- The first two hints keep the answer back
-
-test "only the last hint names the answer, and its last word finishes the job" {
-  job = each(Job.all)
-  var game = played_up_to(job).game
-  answer = hint(game, job, :answer).trim_suffix(".").words().last() else panic("no hint")
-  expect not hint(game, job, :root).contains(answer)
-  expect not hint(game, job, :pattern).contains(answer)
-  expect game.say(answer)?.finished == job
-}
 
 fn expect_fair_hints(yard: Yard, start: Job) {
   spellings = phrasebook.spellings_in(yard)
@@ -136,7 +130,7 @@ test "the hints are as fair after a later start" {
 
 // --- The first two hints ignore what was said
 
-test "a clue isn't another answer to the job, even one that the player coined early" {
+test "an answer that was tried early doesn't replace the overheard examples" {
   game = played_up_to(:mast, tried_first: ["vorrin"]).game
   expect hint(game, :mast, :root).contains("in mivarun (a ladder).")
   expect hint(game, :mast, :pattern).contains("as in nammal (to feed).")

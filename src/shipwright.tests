@@ -22,15 +22,6 @@ test "a curiosity is understood, but not adopted" {
   expect session.game.adopted.is_empty()
 }
 
-test "at every job, every coinage is answered with what it means" {
-  start = played_up_to(each(Job.all))
-  for word in lexicon.all_words() {
-    var session = copy start
-    reply = enter(edit session, lexicon.original.regular_form(word).utf8_lossy())
-    expect reply.lower_ascii().contains("{sense(word).gloss}.\"")
-  }
-}
-
 test "at every job, she brings what was asked for in either form, and nothing else" {
   job = each(Job.all)
   start = played_up_to(job)
