@@ -5,7 +5,7 @@ import ./senses { sense }
 
 pub type Game {
   pub readonly language: Language,
-  pub readonly start: Job,  // the stories of the jobs before this one were never told
+  pub readonly start: Job,
   pub readonly jobs_done: Size = 0,
   pub readonly notebook: Set<Word> = Set(),  // every word that the player has overheard or said
   pub readonly adopted: List<Word> = [],  // the player's inventions that the yard took up, in order
@@ -51,6 +51,9 @@ pub fn Game.new(take language: Language, start: Job = :keel) -> Game {
 
 // Returns the job in hand, or none once the ship is launched.
 pub fn Game.job(self) -> Job? { Job.all.get(@jobs_done) }
+
+// Whether the game started after this job, so that its story was never told.
+pub fn Game.has_skipped(self, job: Job) -> Bool { Int(job) < Int(@start) }
 
 pub data Turn {
   word: Word,

@@ -26,7 +26,18 @@ pub fn Job.numbered(number: JobNumber) -> Job { Job.all[number - 1] }
 // Nor does it say that the yard lacks a word, since the player may have coined that one already.
 pub data Overheard { word: Word, occasion: Str }
 pub data Answer { word: Word, outcome: Str }
-pub data Script { setting: Str, overheard: List<Overheard>, request: Str, answers: List<Answer> }
+
+// What a request takes for granted from an earlier job's story. A player who started after that job
+// is told the lead-in, and then what the word means, in English only.
+pub data Reminder { if_skipped: Job, lead_in: Str, word: Word }
+
+pub data Script {
+  setting: Str,
+  overheard: List<Overheard>,
+  request: Str,
+  reminder: Reminder? = none,
+  answers: List<Answer>,
+}
 
 fn heard(word: Word, occasion: Str) -> Overheard { Overheard { word, occasion } }
 fn answer(word: Word, outcome: Str) -> Answer { Answer { word, outcome } }
@@ -239,6 +250,11 @@ pub fn Job.script(self) -> Script {
         heard(plain(:know, :doer), "She's the one he goes to ask."),
       ],
       request: "It needs iron pins, from the place where we got the nails. Do you remember what we call it?",
+      reminder: Reminder {
+        if_skipped: :nails,
+        lead_in: "The nails came from",
+        word: causing(:burn, :place),
+      },
       answers: [
         answer(
           causing(:burn, :place),

@@ -40,6 +40,7 @@ test "the jobs and the scenes never spell a word of the language" {
   for script in Job.all.map(job => job.script()) {
     prose.push("{script.setting} {script.request}")
     for heard in script.overheard { prose.push(heard.occasion) }
+    if script.reminder is some(reminder) { prose.push(reminder.lead_in) }
     for answer in script.answers { prose.push(answer.outcome) }
   }
 

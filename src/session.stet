@@ -44,11 +44,7 @@ pub proof fn the_options_lead_back(left: Session, job: Job) {
 
 pub fn Session.opening(self) -> Text {
   var page = Page.new()
-  story.opening(edit page, @yard)
-  if @game.jobs_done > 0 {
-    page.paragraph("To see all that you've overheard at the jobs so far, type words.")
-  }
-
+  story.opening(edit page, @game, @yard)
   @show_job(edit page)
   page.paragraph("Type a word to say it, or type help.")
   page.finish()

@@ -1,13 +1,13 @@
 // What's told between the player's words: the opening, each job, the farewell and the ending.
 import ./game { Game, is_useful }
 import ./jobs { Job }
-import ./lexicon { Irregular, Language, Word }
+import ./lexicon { Language, Word }
 import ./page { Page }
 import ./senses { literal_meaning, sense }
 import ./shipwright { capitalized }
 import ./yards { Yard }
 
-pub fn opening(edit page: Page, yard: Yard) {
+pub fn opening(edit page: Page, game: Game, yard: Yard) {
   page.paragraph("THREE LETTERS BUILD A SHIP")
   if yard != 1 {
     page.paragraph("This is yard {yard}, which has a language of its own.")
@@ -22,6 +22,9 @@ pub fn opening(edit page: Page, yard: Yard) {
     "\"Three consonants make a root,\" she says, \"and the rest is pattern. If you haven't heard "
       + "the word you want, build it. I'll bring you whatever it ought to mean.\""
   )
+  if game.has_skipped(:keel) {
+    page.paragraph("To see all that you've overheard at the jobs so far, type words.")
+  }
 }
 
 pub fn job(edit page: Page, game: Game, job: Job) {
@@ -36,12 +39,9 @@ pub fn job(edit page: Page, game: Game, job: Job) {
   }
 
   page.paragraph("\"{script.request}\"")
-
-  // Only the nails' story says what the rudder is asking for, and a later start may have skipped
-  // it.
-  if job == :rudder and Int(game.start) > Int(Job.nails) {
-    forge = Irregular.forge.word()
-    page.paragraph("(The nails came from {sense(forge).gloss}: {literal_meaning(forge)}.)")
+  if script.reminder is some(reminder) and game.has_skipped(reminder.if_skipped) {
+    word = reminder.word
+    page.paragraph("({reminder.lead_in} {sense(word).gloss}: {literal_meaning(word)}.)")
   }
 }
 

@@ -61,6 +61,12 @@ test "a later start shows only its own job, and the ship as the earlier jobs lef
   expect started.respond("ship") == played.respond("ship")
 }
 
+test "the opening says where the overheard words are, just if the game starts later" {
+  start = each(Job.all)
+  opening = unwrapped(Session.new(start: start).opening())
+  expect opening.contains("at the jobs so far, type words. --- ") == (start != :keel)
+}
+
 const reminder = "(The nails came from a forge: a place for making something burn.)"
 
 test "the rudder says where the nails came from, if the game started after them" {
