@@ -1,6 +1,6 @@
 // The state of a game, and what saying a word does to it. There's no prose here.
 import ./jobs { Job }
-import ./lexicon { Idea, Irregular, Language, Word, causing, plain }
+import ./lexicon { Irregular, Language, Word }
 import ./senses { sense }
 
 pub type Game {
@@ -154,53 +154,4 @@ pub proof fn the_work_can_always_go_on(game: Game, job: Job) {
 
   claim job.script().answers.first() is some(answer)
     and game.after_saying(game.language.regular_form(answer.word)).jobs_done == game.jobs_done + 1
-}
-
-// A clue is a regular word that was overheard and is in the notebook, other than an answer.
-spec fn Game.has_clue(self, clue: Word, job: Job) -> Bool {
-  job.overheard_so_far().has(clue)
-    and @notebook.has(clue)
-    and not job.accepts(clue)
-    and clue.irregular() is none
-}
-
-// However the game has gone, the notebook shows each answer's root, its shape and any causing.
-pub proof fn every_answer_has_its_clues(game: Game, job: Job, wanted: Word) {
-  require game.job() == job, job.accepts(wanted)
-
-  claim any clue: Word { game.has_clue(clue, job) and clue.idea == wanted.idea }
-  claim any idea: Idea { game.has_clue(plain(idea, wanted.pattern.shape), job) }
-  claim if wanted.pattern.is_causing {
-    any clue: Word { game.has_clue(clue, job) and clue.pattern.is_causing }
-  }
-
-  // Each shape is first overheard on the root for striking, and causing in the word for feeding.
-  spec model = plain(:strike, wanted.pattern.shape)
-  spec model_heard = match wanted.pattern.shape {
-    :action | :tool => Job.keel
-    :doer => Job.timber
-    :place => Job.lunch
-  }
-
-  prove game.has_clue(model, job) by { is_a_clue(game, job, model, model_heard) }
-  if wanted.pattern.is_causing { is_a_clue(game, job, causing(:eat, :action), :ribs) }
-
-  // Each job's root is overheard at that job, except that the rudder goes back to the forge.
-  spec heard = if job == :rudder { Job.nails } else { job }
-  prove heard.overheard_words().first_where(clue => clue.idea == wanted.idea) is some(clue)
-      and not job.accepts(clue)
-      and clue.irregular() is none by {
-    cases job
-  }
-
-  if heard.overheard_words().first_where(clue => clue.idea == wanted.idea) is some(clue) {
-    is_a_clue(game, job, clue, heard)
-  }
-}
-
-proof fn is_a_clue(game: Game, job: Job, clue: Word, heard: Job) {
-  require game.job() == job, Int(heard) <= Int(job), heard.overheard_words().has(clue)
-  require not job.accepts(clue), clue.irregular() is none
-
-  claim game.has_clue(clue, job)
 }

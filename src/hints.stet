@@ -1,5 +1,6 @@
 // Help with the job in hand: a nudge after a near miss, and hints on request.
-import ./game { Game, every_answer_has_its_clues }
+import ./clues
+import ./game { Game }
 import ./grammar { Mark }
 import ./jobs { Job }
 import ./lexicon { Language, Word }
@@ -35,10 +36,9 @@ pub fn hint(game: Game, job: Job, level: Level) -> Text {
   proved require game.job() == job
 
   wanted = job.script().answers[0].word
-  proof every_answer_has_its_clues(game, job, wanted)
+  proof clues.every_answer_has_its_clues(job, wanted)
   match level {
-    :root => "The three consonants that you need are in "
-      + "{glossed(game.language, clue(job, word => word.idea == wanted.idea))}. Ask again for more."
+    :root => "{root_hint(game.language, job, wanted)} Ask again for more."
     :pattern => "{pattern_hint(game.language, job, wanted)} Ask again for the answer."
     :answer => answer_hint(game, wanted)
   }
@@ -51,14 +51,19 @@ pub proof fn early_hints_ignore_what_was_said(game: Game, job: Job, level: Level
   claim hint(game, job, level) == hint(Game.new(game.language, job), job, level)
 }
 
-// It's inline so that the proof in `hint`, that the clues are there, reaches it.
+// This and the next are inline so that the proof in `hint`, that the clues are there, reaches them.
+inline fn root_hint(language: Language, job: Job, wanted: Word) -> Text {
+  relative = clues.earliest(job, word => word.idea == wanted.idea)
+  "The three consonants that you need are in {glossed(language, relative)}."
+}
+
 inline fn pattern_hint(language: Language, job: Job, wanted: Word) -> Text {
-  model = clue(job, word => word == lexicon.plain(word.idea, wanted.pattern.shape))
+  model = clues.earliest(job, word => word == lexicon.plain(word.idea, wanted.pattern.shape))
   root = language.root(model.idea)
   shape = "Weave them as in {glossed(language, model)}, whose root is {root.dashed()}"
   if not wanted.pattern.is_causing { return "{shape}." }
 
-  marked = clue(job, word => word.pattern.is_causing)
+  marked = clues.earliest(job, word => word.pattern.is_causing)
   way = how_to_add(language.grammar.mark)
   "{shape}. To make it happen, {way}, as in {glossed(language, marked)}."
 }
@@ -82,14 +87,6 @@ fn answer_hint(game: Game, wanted: Word) -> Text {
   } else {
     "{regular}."
   }
-}
-
-// Returns the first regular word that was overheard, fits, and doesn't finish the job. The notebook
-// won't do, since a word that the player has tried may have an answer inside it.
-fn clue(job: Job, fits: fn(Word) -> Bool) -> Word {
-  job.overheard_so_far()
-      .first_where(word => not job.accepts(word) and word.irregular() is none and fits(word))
-    else panic("each job's root and pattern are overheard before it's asked for")
 }
 
 fn glossed(language: Language, word: Word) -> Text {
