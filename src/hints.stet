@@ -4,7 +4,7 @@ import ./game { Game }
 import ./grammar { Mark }
 import ./jobs { Job }
 import ./lexicon { Language, Word }
-import ./senses { sense }
+import ./senses { glossed }
 
 // Returns what was right about a word that didn't finish the job, if anything was.
 pub fn nudge(job: Job, said: Word) -> Str? {
@@ -87,8 +87,4 @@ fn answer_hint(game: Game, wanted: Word) -> Text {
   } else {
     "{regular}."
   }
-}
-
-fn glossed(language: Language, word: Word) -> Text {
-  "{language.spell(word)} ({sense(word).gloss})"
 }

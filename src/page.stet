@@ -36,6 +36,11 @@ pub fn Page.entry(edit self, label: Str, text: Str) {
 // The last line is blank, to leave room above the player's answer.
 pub fn Page.finish(self) -> Text { @lines.map(line => "{line}\n").join("") + "\n" }
 
+pub fn capitalized(text: Str) -> Text {
+  initial = text.first_bytes(1)
+  initial.upper_ascii() + text[initial.size..]
+}
+
 fn wrap(text: Str, columns: Int) -> List<Text> {
   wrapping.at_spaces(text, F64(columns), word => F64(word.size))
 }

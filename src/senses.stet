@@ -1,6 +1,6 @@
 // What each word means in a shipyard, and what the shipwright does when she hears it.
-import ./grammar { Shape }
-import ./lexicon { Idea, Word }
+import ./grammar { Pattern, Shape }
+import ./lexicon { Idea, Language, Word }
 
 pub type Standing =
   | everyday  // the yard already has a word for this
@@ -18,11 +18,22 @@ pub fn sense(word: Word) -> Sense {
   }
 }
 
+// Returns the yard's word with its meaning, such as "kadar (to cut)".
+pub fn glossed(language: Language, word: Word) -> Text {
+  "{language.spell(word)} ({sense(word).gloss})"
+}
+
 // Returns what the root and pattern say between them, such as "a tool for cutting".
-pub fn literal_meaning(word: Word) -> Text {
-  verb = verb_for(word.idea)
+pub fn literal_meaning(word: Word) -> Text { phrase(word.pattern, verb_for(word.idea)) }
+
+// Returns what the pattern says by itself, such as "a tool for doing".
+pub fn pattern_meaning(pattern: Pattern) -> Text {
+  phrase(pattern, verb("do", "does", "doing", "something"))
+}
+
+fn phrase(pattern: Pattern, verb: Verb) -> Text {
   caused = "{verb.subject} {verb.base}"
-  match (word.pattern.shape, word.pattern.is_causing) {
+  match (pattern.shape, pattern.is_causing) {
     (:action, false) => "to {verb.base}"
     (:doer, false) => "one that {verb.present}"
     (:tool, false) => "a tool for {verb.gerund}"

@@ -1,9 +1,9 @@
 // What the shipwright says and does when she hears a word.
 import ./game { Turn }
-import ./grammar { Parts, Pattern }
+import ./grammar { Parts }
 import ./lexicon { Irregular, Language, Word }
-import ./page { Page }
-import ./senses { literal_meaning, sense }
+import ./page { Page, capitalized }
+import ./senses { literal_meaning, pattern_meaning, sense }
 
 pub fn react(edit page: Page, language: Language, letters: [u8], turn: Turn) {
   interpret(edit page, letters, turn.word)
@@ -72,19 +72,6 @@ fn puzzle_over_root(edit page: Page, parts: Parts) {
   )
 }
 
-fn pattern_meaning(pattern: Pattern) -> Str {
-  match (pattern.shape, pattern.is_causing) {
-    (:action, false) => "to do"
-    (:doer, false) => "one that does"
-    (:tool, false) => "a tool for doing"
-    (:place, false) => "a place for doing"
-    (:action, true) => "to make something do"
-    (:doer, true) => "one that makes something do"
-    (:tool, true) => "a tool for making something do"
-    (:place, true) => "a place for making something do"
-  }
-}
-
 fn puzzle_over_letters(edit page: Page, language: Language, letters: [u8]) {
   if language.idea_heard_in(letters) is some(idea) {
     root = language.root(idea).dashed()
@@ -98,9 +85,4 @@ fn puzzle_over_letters(edit page: Page, language: Language, letters: [u8]) {
         + "woven into a pattern.\" (Type help if you're lost.)"
     )
   }
-}
-
-pub fn capitalized(text: Str) -> Text {
-  initial = text.first_bytes(1)
-  initial.upper_ascii() + text[initial.size..]
 }

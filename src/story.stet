@@ -2,9 +2,8 @@
 import ./game { Game, is_useful }
 import ./jobs { Job }
 import ./lexicon { Language, Word }
-import ./page { Page }
-import ./senses { literal_meaning, sense }
-import ./shipwright { capitalized }
+import ./page { Page, capitalized }
+import ./senses { glossed, literal_meaning, sense }
 import ./yards { Yard }
 
 pub fn opening(edit page: Page, game: Game, yard: Yard) {
@@ -47,7 +46,7 @@ pub fn job(edit page: Page, game: Game, job: Job) {
 
 // Shows the crew using a word that the player invented.
 pub fn echo(edit page: Page, language: Language, word: Word) {
-  named = "{language.spell(word)} ({sense(word).gloss})"
+  named = glossed(language, word)
   event = match (word.pattern.shape, word.pattern.is_causing) {
     (:action, _) => "you hear the foreman shout {named}, and everyone knows what to do"
     (:doer, false) => "a man comes to the gate, asking for work as a {named}"
