@@ -18,7 +18,7 @@ fn everything_printed(yard: Yard) -> Text {
   language = yards.language_of(yard)
   var session = Session.new(yard), lines = List<Text>()
   for word in all_words() {
-    regular = language.regular_form(word).utf8_lossy()
+    regular = language.spell_regular(word)
     unknown = regular.replace("{Char(language.root(word.idea).first)}", "x")
     for said in [regular, language.spell(word), unknown, "{regular}e"] {
       lines.append([said, "split {said}"])
@@ -65,7 +65,7 @@ test "no word of any yard is English that the game prints" {
   for yard in 1..=999 {
     language = yards.language_of(yard)
     for word in all_words() {
-      for form in [language.regular_form(word).utf8_lossy(), language.spell(word)] {
+      for form in [language.spell_regular(word), language.spell(word)] {
         if english.has(form) { found.push_unique(form) }
       }
     }

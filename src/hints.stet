@@ -81,7 +81,7 @@ fn answer_hint(game: Game, wanted: Word) -> Text {
   language = game.language
   template = language.grammar.template(wanted.pattern).utf8_lossy()
   regular = "Put {language.root(wanted.idea).dashed()} into {template}, and you get "
-    + language.regular_form(wanted).utf8_lossy()
+    + language.spell_regular(wanted)
   if wanted.irregular() is not none and game.notebook.has(wanted) {
     "{regular}. But you've been told that the yard says {language.spell(wanted)}."
   } else {

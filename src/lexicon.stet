@@ -114,6 +114,9 @@ pub fn Language.yard_form(self, word: Word) -> List<u8> {
 // Returns what the yard says, for printing.
 pub fn Language.spell(self, word: Word) -> Text { @yard_form(word).utf8_lossy() }
 
+// Returns what the root and pattern make, for printing.
+pub fn Language.spell_regular(self, word: Word) -> Text { @regular_form(word).utf8_lossy() }
+
 pub type Reading =
   | regular(Word)  // built by the rules, though the yard may have an irregular word for it
   | irregular(Irregular)

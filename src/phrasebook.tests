@@ -137,6 +137,7 @@ test "the lexicon spells every word as the phrasebook does" {
   for word in lexicon.all_words() {
     expect lexicon.original.regular_form(word) == coinage(word).bytes
     expect lexicon.original.yard_form(word) == yard_word(word).bytes
+    expect lexicon.original.spell_regular(word) == coinage(word)
     expect lexicon.original.spell(word) == yard_word(word)
   }
 }

@@ -55,7 +55,7 @@ type Move = coin(Word) | repeat(Word) | solve | words | grid | ship | job | hint
 
 fn Move.line(self, session: Session) -> Text {
   match self {
-    :coin(word) => lexicon.original.regular_form(word).utf8_lossy()
+    :coin(word) => lexicon.original.spell_regular(word)
     :repeat(word) => lexicon.original.spell(word)
     :solve => walkthrough[session.game.jobs_done]
     :words => "words"
@@ -80,7 +80,7 @@ test "however the game is played, irregular words keep their forms and the ship 
     // only to open her reply, where it has a capital.
     if move == :hint { continue }
     for irregular in Irregular.all {
-      expect not reply.contains(lexicon.original.regular_form(irregular.word()).utf8_lossy())
+      expect not reply.contains(lexicon.original.spell_regular(irregular.word()))
     }
   }
 

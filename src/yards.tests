@@ -6,7 +6,7 @@ import ./lexicon { Irregular, all_words, causing }
 
 // Returns every regular word, and then every irregular one.
 fn words_of(language: Language) -> List<Text> {
-  all_words().map(word => language.regular_form(word).utf8_lossy())
+  all_words().map(word => language.spell_regular(word))
     + Irregular.all.map(irregular => language.spell(irregular.word()))
 }
 
