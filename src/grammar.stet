@@ -95,6 +95,8 @@ pub fn Grammar.take_apart(self, letters: [u8]) -> Parts? {
 fn Grammar.fit(self, letters: [u8], pattern: Pattern) -> Parts? {
   start = @prefix(pattern).size
   end = letters.size - @suffix(pattern).size
+
+  // Between those lie three consonants and two vowels, or six letters if the middle one is doubled.
   if end - start is not 5 | 6 { return none }
 
   root = Root {

@@ -59,6 +59,8 @@ fn propose(edit rng: Rng, yard: Int) -> Language? {
 }
 
 fn draw_grammar(edit rng: Rng, edit pool: List<Consonant>, yard: Int) -> Grammar? {
+  // The marks take turns, starting from yard 1's doubling. A draw could give the same one several
+  // times running, but this way a player who goes on to the next yard always meets another.
   mark: Mark = match yard % 3 {
     1 => :doubling
     2 => :in_front(try draw_prefix(edit rng, edit pool))
