@@ -2,7 +2,7 @@
 import ./lexicon { Irregular }
 import ./phrasebook { walkthrough }
 import ./playing { enter, played_up_to }
-import ./screen { fits_the_screen, unwrapped }
+import ./screen { fits_the_screen }
 
 // --- From job to job
 
